@@ -17,6 +17,14 @@ pub fn Span.shared_with(self, other: Span) -> Span {
   Span { start: max(@start, other.start), end: min(@end, other.end) }
 }
 
+pub fn Span.overlaps(self, other: Span) -> Bool {
+  claim result == any time: Second { @has(time) and other.has(time) }
+
+  shared = @shared_with(other)
+  prove shared.is_empty() or @has(shared.start) and other.has(shared.start)
+  not shared.is_empty()
+}
+
 pub fn minute_text(minute: Minute) -> Text {
   "{minute.floor_div(60).floor_mod(24).zero_pad(2)}:{minute.floor_mod(60).zero_pad(2)}"
 }

@@ -32,6 +32,7 @@ spec fn is_leg_in(from: Fix, to: Fix, volume: Volume, time: Int) -> Bool {
 }
 
 pub spec fn is_inside(route: Route, volume: Volume, time: Int) -> Bool {
+  opaque
   any i in 1..route.fixes.size { is_leg_in(route.fixes[i - 1], route.fixes[i], volume, time) }
 }
 
