@@ -1,0 +1,101 @@
+// Makes up each minute's flight updates. They depend only on the exercise, and not on what the
+// manager does.
+import random { Rng }
+import ./airways { Airway, Exercise, timed_route }
+import ./clock { Minute, minute_text }
+import ./route { Route }
+import ./traffic { Flight, Traffic }
+
+// `route` is the flight's whole new route, or none if it's canceled.
+pub data Update { minute: Minute, callsign: Text, news: Text, route: Route? }
+
+// Most flights are filed this many minutes before they start, so the coming hour is mostly known.
+pub const filing_notice = 70
+const late_filing_chance = 0.05
+const amendment_chance = 0.7
+const cancellation_chance = 0.1
+
+const airlines: [Str] = ["ALB", "GUL", "HRN", "KES", "PFN", "SKU", "TRN", "WRN"]
+
+// Applies this minute's updates to the traffic, and returns them.
+pub fn receive(edit traffic: Traffic, exercise: Exercise, now: Minute) -> List<Update> {
+  var rng = random.stream(exercise, now), updates = List<Update>()
+  for airway in Airway.all {
+    if rng.chance(airway.flights_per_hour(exercise, now + filing_notice) / 60.0) {
+      updates.push(new_flight(edit rng, airway, now))
+    }
+  }
+
+  if rng.chance(amendment_chance) and rng.choice(traffic.flights) is some(flight) {
+    if amendment(edit rng, flight, now) is some(update) { updates.push(update) }
+  }
+
+  for update in updates {
+    if update.route is some(new_route) {
+      traffic.file(update.callsign, new_route)
+    } else {
+      traffic.cancel(update.callsign)
+    }
+  }
+
+  traffic.forget_finished(now)
+  updates
+}
+
+fn new_flight(edit rng: Rng, airway: Airway, now: Minute) -> Update {
+  is_late = rng.chance(late_filing_chance)
+  start = now + if is_late { rng.between(3, 25) } else { filing_notice }
+  var points = airway.flown_at(10 * rng.between(28, 40))
+  if rng.chance(0.5) { points.reverse() }
+
+  verb = if is_late { "filed late" } else { "filed" }
+  Update {
+    minute: now,
+    callsign: "{airlines[rng.below(airlines.size)]}{flight_number(airway, now)}",
+    news: "{verb} for {minute_text(start)}",
+    route: timed_route(start * 60 + rng.below(60), points),
+  }
+}
+
+// An airway gets at most one flight a minute, and 7919 is prime, so a number comes around again
+// only after eleven hours.
+fn flight_number(airway: Airway, now: Minute) -> Int {
+  1000 + ((now * Airway.all.size + Int(airway)) * 7919).floor_mod(9000)
+}
+
+fn amendment(edit rng: Rng, flight: Flight, now: Minute) -> Update? {
+  (callsign, start) = (flight.callsign, flight.route.span().start)
+  var points = flight.route.fixes.map(fix => fix.point)
+  next = try flight.route.fixes.find_where(fix => fix.time > now * 60)
+  if next == 0 {
+    if rng.chance(cancellation_chance) {
+      return Update { minute: now, callsign, news: "canceled", route: none }
+    }
+
+    delay = rng.between(2, 12)
+    return Update {
+      minute: now,
+      callsign,
+      news: "delayed {delay} min",
+      route: timed_route(start + delay * 60, points),
+    }
+  }
+
+  // A flight that's under way keeps the leg that it's on, and its destination.
+  changed = next + 1
+  if changed >= points.size - 1 { return none }
+
+  // Only a flight that's cruising there asks for another level.
+  level = 10 * rng.between(22, 40)
+  news: Text = if points[changed].level >= 280
+      and level != points[changed].level
+      and rng.chance(0.6) {
+    points[changed].level = level
+    "cleared to FL{level}"
+  } else {
+    points.remove(changed)
+    "given a direct route"
+  }
+
+  Update { minute: now, callsign, news, route: timed_route(start, points) }
+}
