@@ -6,20 +6,32 @@ import io
 import screen_io { ScreenIo }
 import terminal
 import extra/term_ui as ui
+import ./airways { Exercise }
 import ./app { App }
+import ./schedule { Staff }
 import ./view
+import ./watch { Watch }
+
+type Pace = Duration where it > 0s, "has to be longer than 0s"
 
 // Shows the coming hour of made-up air traffic, and when to split or combine sectors.
-data Options is cli.Cli {}
+data Options {
+  exercise: Exercise = 1,  // which traffic to make up
+  staff: Staff = 4,        // how many controllers are available
+  pace: Pace = 5s,         // how long a minute of the exercise lasts
+}
+
+Options is cli.Cli
 
 // How long the program has to finish after a signal such as SIGTERM.
 const time_to_stop = 5s
 
 // Takes over the terminal, runs the view until it ends, and then puts the terminal back.
-fn run_on_screen(edit app: App) -> ui.Ending {
+fn run_on_screen(edit app: App, pace: Pace) -> ui.Ending {
   (ending, received) = terminal.full_screen(time_to_stop, screen => with ScreenIo = screen.io() {
-    ui.run(edit app, (edit draft, edit provider) => with ui.View = edit provider {
-      view.show(draft)
+    options = ui.Options { uses_mouse: false, uses_alt: false }
+    ui.run(edit app, options, (edit draft, edit provider) => with ui.View = edit provider {
+      view.show(edit draft, pace)
     })
   })
 
@@ -29,9 +41,9 @@ fn run_on_screen(edit app: App) -> ui.Ending {
 }
 
 fn main() -> u8 {
-  _ = cli.read<Options>("outlook") catch e { return cli.report(e) }
-  var app = App.new()
-  ending = run_on_screen(edit app) catch e {
+  options = cli.read<Options>("outlook") catch e { return cli.report(e) }
+  var app = App.new(Watch.new(options.exercise, options.staff))
+  ending = run_on_screen(edit app, options.pace) catch e {
     return io.report(1, "outlook: can't use the terminal: {e}")
   }
 

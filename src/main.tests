@@ -2,6 +2,7 @@
 import sockets { FakeSignals }
 import system { FakeEnv, FakeLog, FakeStdin, FakeStdout }
 import unix { FakeTerminal }
+import extra/tui
 
 with Env = FakeEnv.new(),
   Log = FakeLog.new(),
@@ -9,6 +10,13 @@ with Env = FakeEnv.new(),
   Stdin = FakeStdin { input: [], stays_open: true },
   Stdout, Console = FakeStdout.new(),
   Terminal = FakeTerminal.new()
+
+// What was on the terminal just before the program left the full screen.
+fn last_screen() -> Text {
+  var pane = tui.Pane.new(80, 24, 0)
+  _ = pane.push(Stdout.out.cut_bytes("\x1b[?1049l").0)
+  pane.frame(0).text()
+}
 
 test "q quits, and the terminal is put back" {
   // If the q were lost, the program would rightly keep running.
@@ -34,4 +42,17 @@ test "the terminal is put back after SIGTERM" {
 test "it says so if there's no terminal" {
   Terminal.attached = false
   expect main() == 1 and Log.lines.any(line => line.contains("can't use the terminal"))
+}
+
+test "the options choose the exercise, the staff and the pace" {
+  run_as_written()
+  Env.arguments = ["--exercise", "7", "--staff", "2", "--pace", "1s"]
+  Stdin.after(3500ms, "q")
+  expect main() == 0
+  for part in ["#7", "1 of 2 staff", "06:03 running"] { expect last_screen().contains(part) }
+}
+
+test "an option that's out of range is refused" {
+  Env.arguments = [each("--staff=0", "--staff=7", "--pace=0s", "--exercise=-1")]
+  expect main() == 2
 }

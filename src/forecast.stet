@@ -1,0 +1,58 @@
+// The occupancy of every block in each minute of the coming hour.
+import ./airspace { Block, Grouping }
+import ./clock { Minute }
+import ./schedule { Schedule }
+import ./traffic { Traffic, is_present }
+
+pub const horizon_minutes = 60
+
+// `counts` has a list for each minute from `start`, with a count for each block.
+pub data Forecast { start: Minute, counts: List<List<Size>> }
+
+pub spec fn is_forecast_of(forecast: Forecast, traffic: Traffic, now: Int) -> Bool {
+  forecast.start == now
+    and forecast.counts.size == horizon_minutes
+    and every ahead, counts in forecast.counts {
+      counts.size == Block.all.size and every block: Block {
+        counts[Int(block)]
+          == traffic.flights.count(flight => is_present(flight.route, block, now + ahead))
+      }
+    }
+}
+
+pub fn Forecast.of(traffic: Traffic, now: Minute) -> Forecast {
+  claim is_forecast_of(result, traffic, now)
+
+  counts = List.filled_by(
+    horizon_minutes,
+    ahead => Block.all.map(block => traffic.occupancy(block, now + ahead)),
+  )
+  Forecast { start: now, counts }
+}
+
+pub fn Forecast.end(self) -> Minute { @start + @counts.size }
+
+pub fn Forecast.count(self, block: Block, minute: Minute) -> Size {
+  @counts[minute - @start][Int(block)]
+}
+
+// How many flights the block has beyond its capacity.
+pub fn Forecast.excess(self, block: Block, minute: Minute) -> Int {
+  max(@count(block, minute) - block.capacity, 0)
+}
+
+// A late filing or two would overload a block that's this full.
+pub fn Forecast.is_busy(self, block: Block, minute: Minute) -> Bool {
+  @count(block, minute) >= block.capacity - 1
+}
+
+pub fn Forecast.grouping_excess(self, grouping: Grouping, minute: Minute) -> Int {
+  grouping.blocks.sum(block => @excess(block, minute))
+}
+
+// A plan's overload over the whole hour, in flight-minutes beyond capacity.
+pub fn Forecast.total_excess(self, plan: Schedule) -> Int {
+  var total = 0
+  for minute in @start..@end() { total += @grouping_excess(plan.grouping_at(minute), minute) }
+  total
+}

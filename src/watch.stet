@@ -1,0 +1,50 @@
+// One exercise in progress: its traffic, its schedule, and the outlook that follows from them.
+import ./airways { Exercise }
+import ./clock { Minute }
+import ./feed { Update }
+import ./forecast { Forecast, is_forecast_of }
+import ./schedule { Schedule, Staff }
+import ./traffic { Traffic }
+
+const first_minute = 6 * 60
+
+// The feed runs for this long before the watch begins, so that there are flights in the air.
+const warm_up_minutes = feed.filing_notice + 60
+
+// The latest updates are kept for the screen, which has room for this many.
+pub const kept_updates = 2
+
+pub type Watch {
+  pub readonly exercise: Exercise,
+  pub readonly traffic: Traffic,
+  pub readonly updates: List<Update>,
+  pub readonly schedule: Schedule,
+  pub readonly forecast: Forecast,
+}
+  // The forecast is never out of date.
+  claim is_forecast_of(@forecast, @traffic, @schedule.now)
+
+pub fn Watch.new(exercise: Exercise, staff: Staff) -> Watch {
+  var known = Traffic.new(), updates = List<Update>()
+  for minute in first_minute - warm_up_minutes..=first_minute {
+    updates = latest(updates + feed.receive(edit known, exercise, minute))
+  }
+
+  Watch {
+    exercise,
+    forecast: Forecast.of(known, first_minute),
+    traffic: known,
+    updates,
+    schedule: Schedule.new(first_minute, staff),
+  }
+}
+
+fn latest(updates: [Update]) -> List<Update> { updates.last_items(kept_updates) }
+
+pub fn Watch.now(self) -> Minute { @schedule.now }
+
+pub fn Watch.advance(edit self) {
+  @schedule.advance()
+  @updates = latest(@updates + feed.receive(edit @traffic, @exercise, @schedule.now))
+  @forecast = Forecast.of(@traffic, @schedule.now)
+}
