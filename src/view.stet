@@ -2,8 +2,10 @@
 import extra/term_ui as ui
 import extra/tui { Style }
 import ./app { App }
+import ./chart
 import ./clock { minute_text }
-import ./schedule { handover_minutes }
+import ./schedule { Schedule, handover_minutes }
+import ./styles
 import ./watch { Watch }
 
 // `pace` is how long a minute of the exercise lasts.
@@ -11,17 +13,26 @@ pub fn show(edit app: App, pace: Duration) {
   if not app.is_paused and ui.every("minute", pace) { app.advance() }
 
   header(app)
-  for block in app.watch.schedule.open.blocks {
-    ui.label("{block.title} {app.watch.forecast.count(block, app.watch.now())}/{block.capacity}")
-  }
-
-  ui.spacer()
+  plan = app.plan()
+  ui.canvas(height: :fixed(1), (edit frame) => chart.draw_axis(edit frame, app))
+  bands(app, plan)
+  selection_line(app)
   feed_line(app.watch)
 
+  cursor_keys(edit app)
   if ui.is_pressed(:char(' '), help: "pause") { app.is_paused = not app.is_paused }
   if ui.is_pressed(:char('n'), help: "next minute") { app.advance() }
   if ui.is_pressed(:char('q'), help: "quit") { ui.quit() }
   ui.key_help()
+}
+
+fn cursor_keys(edit app: App) {
+  if ui.is_pressed(:left) { app.move_cursor(-1) }
+  if ui.is_pressed(:right) { app.move_cursor(1) }
+  if ui.is_pressed(:char(',')) { app.move_cursor(-10) }
+  if ui.is_pressed(:char('.')) { app.move_cursor(10) }
+  if ui.is_pressed(:up) { app.select_above() }
+  if ui.is_pressed(:down) { app.select_below() }
 }
 
 fn header(app: App) {
@@ -39,8 +50,26 @@ fn clock_state(app: App) -> Str {
   if app.is_paused { "PAUSED " } else { "running" }
 }
 
+fn bands(app: App, plan: Schedule) {
+  ui.with_size((columns, rows) => {
+    if columns < chart.min_columns or rows < chart.min_rows {
+      ui.text("The chart needs a terminal of 80 by 24.")
+    } else {
+      ui.canvas((edit frame) => chart.draw_bands(edit frame, app, plan))
+    }
+  })
+}
+
+fn selection_line(app: App) {
+  (hour, block) = (app.watch.forecast, app.block())
+  ui.label(
+    "{minute_text(app.cursor)} {block.title} {hour.count(block, app.cursor)}/{block.capacity}",
+    style: styles.heading,
+  )
+}
+
 fn feed_line(watch: Watch) {
   news = watch.updates.reversed()
     .map(update => "{minute_text(update.minute)} {update.callsign} {update.news}")
-  ui.label(news.join("  ·  "), style: Style { dim: true })
+  ui.label(news.join("  ·  "), style: styles.muted)
 }

@@ -3,6 +3,8 @@ import ./airways { Exercise }
 import ./schedule { Staff }
 
 const test_pace = 5s
+const left = "\x1b[D"
+const right = "\x1b[C"
 
 type Desk { app: App, session: ui.Session }
 
@@ -43,4 +45,39 @@ test "the latest flight update is shown" {
   expect desk.app.watch.updates.last() is some(update)
     and update.minute > 360
     and screen.contains("{update.callsign} {update.news}")
+}
+
+test "the cursor stays on its minute as the clock runs, and never leaves the hour" {
+  var desk = Desk()
+  expect desk.press(left).contains("06:00▼")
+  expect desk.press("{right}{right}n").contains("06:02▼")
+  expect desk.press("nn").contains("06:03▼")
+  expect desk.press(".......").contains("07:02▼")
+}
+
+test "a band's top row gives each minute's overload" {
+  var desk = Desk()
+  heading = desk.screen().lines()[2].pad_end(80).char_list()
+  for minute in 360..420 {
+    excess = desk.app.watch.traffic.occupancy(:whole, minute) - 18
+    mark = heading[17 + minute - 360]
+    if excess > 9 {
+      expect mark == '+'
+    } else if excess > 0 {
+      expect "{mark}" == "{excess}"
+    } else {
+      expect mark is 'A' | 'L' | ' '
+    }
+  }
+}
+
+test "a screen of any size can be drawn" {
+  var desk = Desk()
+  for columns in [0, 1, 17, 76, 77, 80, 137, 400] {
+    for rows in [0, 1, 10, 23, 24, 25, 120] {
+      desk.session.resize((columns, rows))
+      screen = desk.screen()
+      if columns >= 80 and rows >= 24 { expect screen.contains("▶ALL") }
+    }
+  }
 }

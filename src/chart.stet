@@ -1,0 +1,134 @@
+// Draws the coming hour. Time runs across and the sectors are stacked, so a combined block is one
+// tall bar chart, which visibly comes apart at the minute when it's split.
+import extra/tui { Frame, Style }
+import ./airspace { Block, Sector }
+import ./app { App }
+import ./clock { Minute, minute_text }
+import ./forecast { Forecast, horizon_minutes }
+import ./schedule { Schedule, handover_minutes }
+import ./styles
+
+// The columns to the left of the first minute.
+const margin = 17
+
+pub const min_columns = margin + horizon_minutes
+
+// A sector needs a row for its bars, and one above for its name and overloads.
+pub const min_rows = 2 * Sector.all.size
+
+const eighths: [Str] = [" ", "▁", "▂", "▃", "▄", "▅", "▆", "▇", "█"]
+
+fn minute_width(frame: Frame) -> Size { max((frame.columns - margin) / horizon_minutes, 1) }
+
+fn column_of(frame: Frame, hour: Forecast, minute: Minute) -> Int {
+  margin + (minute - hour.start) * minute_width(frame)
+}
+
+// The top row of a block's band, and how many rows it has.
+fn band_of(frame: Frame, block: Block) -> (Int, Int) {
+  sector_rows = frame.rows / Sector.all.size
+  (Int(block.first) * sector_rows, (Int(block.last) - Int(block.first) + 1) * sector_rows)
+}
+
+pub fn draw_axis(edit frame: Frame, app: App) {
+  hour = app.watch.forecast
+  cursor = column_of(frame, hour, app.cursor)
+  for minute in hour.start.round_up(10)..hour.end() by 10 {
+    (column, label) = (column_of(frame, hour, minute), "▏{minute_text(minute)}")
+    is_clear_of_cursor = column > cursor or column + 2 * label.char_count() <= cursor
+    if is_clear_of_cursor and column + label.char_count() <= frame.columns {
+      frame.put(column, 0, label, styles.muted)
+    }
+  }
+
+  time = minute_text(app.cursor)
+  frame.put(cursor - time.size, 0, "{time}▼", styles.cursor)
+}
+
+pub fn draw_bands(edit frame: Frame, app: App, plan: Schedule) {
+  hour = app.watch.forecast
+  for block in plan.grouping_at(app.cursor).blocks { draw_legend(edit frame, app, block) }
+
+  for block in Block.all {
+    var minutes_open = 0
+    for minute in hour.start..hour.end() {
+      if plan.grouping_at(minute).blocks.has(block) {
+        draw_heading(edit frame, hour, block, minute, minutes_open)
+        draw_bar(edit frame, hour, block, minute, is_at_cursor: minute == app.cursor)
+        minutes_open += 1
+      } else {
+        minutes_open = 0
+      }
+    }
+  }
+}
+
+// Brackets the sectors that are combined at the cursor's minute, and gives their count.
+fn draw_legend(edit frame: Frame, app: App, block: Block) {
+  hour = app.watch.forecast
+  (top, rows) = band_of(frame, block)
+  for sector in Sector.all.filter(each => block.has(each)) {
+    frame.put(1, Int(sector) * (frame.rows / Sector.all.size), sector.code, styles.muted)
+  }
+
+  is_selected = block.has(app.sector)
+  style = if is_selected { styles.cursor } else { Style {} }
+  for row in 0..rows {
+    frame.put(4, top + row, if row == 0 { "┐" } else if row == rows - 1 { "┘" } else { "│" }, style)
+  }
+
+  frame.put(5, top, "{if is_selected { "▶" } else { " " }}{block.title}", style)
+  frame.put(
+    6,
+    top + 1,
+    "{hour.count(block, app.cursor)}/{block.capacity}",
+    load_style(hour, block, app.cursor),
+  )
+}
+
+// One minute of a band's top row, which spells the block's name from where it opens. An overload
+// takes the place of the name.
+fn draw_heading(
+  edit frame: Frame,
+  hour: Forecast,
+  block: Block,
+  minute: Minute,
+  minutes_open: Int,
+) {
+  (column, width, top) =
+    (column_of(frame, hour, minute), minute_width(frame), band_of(frame, block).0)
+  excess = hour.excess(block, minute)
+  if excess > 0 {
+    mark: Text = if "{excess}".size <= width { "{excess}" } else { "+" }
+    return frame.put(column, top, mark.pad_start(width), styles.alarm)
+  }
+
+  letters = block.title.pad_end(horizon_minutes * width)[minutes_open * width..][..width]
+  frame.put(column, top, letters, styles.muted)
+}
+
+fn draw_bar(edit frame: Frame, hour: Forecast, block: Block, minute: Minute, is_at_cursor: Bool) {
+  (column, width) = (column_of(frame, hour, minute), minute_width(frame))
+  (top, rows) = band_of(frame, block)
+
+  // A tall band leaves room above its capacity line, to show the shape of a peak.
+  bar_rows = rows - 1
+  capacity_rows = bar_rows.ceil_div(2)
+  height = (hour.count(block, minute) * capacity_rows * 8).ceil_div(block.capacity)
+  style = if is_at_cursor { styles.cursor } else { load_style(hour, block, minute) }
+  for level in 0..bar_rows {
+    (row, filled) = (top + bar_rows - level, (height - level * 8).clamp(0, 8))
+    if filled > 0 {
+      frame.put(column, row, eighths[filled].repeat(width), style)
+    } else if is_at_cursor {
+      frame.put(column, row, "┊", style)
+    } else if level == capacity_rows {
+      frame.put(column, row, "_".repeat(width), styles.muted)
+    }
+  }
+}
+
+pub fn load_style(hour: Forecast, block: Block, minute: Minute) -> Style {
+  if hour.excess(block, minute) > 0 { return styles.overloaded }
+  if hour.is_busy(block, minute) { styles.busy } else { styles.calm }
+}
