@@ -89,6 +89,10 @@ claim every grouping: Grouping {
 
 pub fn Grouping.controllers(self) -> Size { @blocks.size }
 
+pub fn groupings_for(staff: Int) -> List<Grouping> {
+  Grouping.all.filter(grouping => grouping.controllers() <= staff)
+}
+
 pub fn Grouping.block_of(self, sector: Sector) -> Block {
   @blocks.first_where(block => block.has(sector)) else panic("a grouping covers every sector")
 }

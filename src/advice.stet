@@ -1,0 +1,129 @@
+// Recommends groupings for the coming hour. The search works back from the hour's end, so it weighs
+// every sequence of changes that the staff and the handover time allow.
+import ./airspace { Grouping }
+import ./clock { Minute }
+import ./forecast { Forecast }
+import ./schedule { Change, Schedule, Staff, gives_notice, handover_minutes, is_workable }
+
+// Overload is compared first, so no saving of effort can make up for it. `excess` is in
+// flight-minutes, and `effort` in controller-minutes.
+data Cost { excess: Int = 0, effort: Int = 0 }
+
+Cost is Ordered
+
+// This makes a split come a little before the overload, when there are controllers to spare.
+const busy_block_effort = 3
+
+// This stops a short lull from being worth two handovers.
+const handover_effort = 12
+
+fn Cost.plus(self, other: Cost) -> Cost {
+  Cost { excess: @excess + other.excess, effort: @effort + other.effort }
+}
+
+fn minute_cost(hour: Forecast, grouping: Grouping, minute: Minute) -> Cost {
+  busy_blocks = grouping.blocks.count(block => hour.is_busy(block, minute))
+  Cost {
+    excess: hour.grouping_excess(grouping, minute),
+    effort: grouping.controllers() + busy_block_effort * busy_blocks,
+  }
+}
+
+fn plan_cost(hour: Forecast, plan: Schedule) -> Cost {
+  var cost = Cost { effort: handover_effort * plan.booked.size }
+  for minute in hour.start..hour.end() {
+    cost = cost.plus(minute_cost(hour, plan.grouping_at(minute), minute))
+  }
+
+  cost
+}
+
+// The least cost from a minute to the end of the hour, given the grouping that was worked before
+// it.
+type Remaining = Map<(Minute, Grouping), Cost>
+
+// The least cost of the rest of the hour, if `next` follows `current` at `minute`.
+fn move_cost(
+  hour: Forecast,
+  remaining: Remaining,
+  minute: Minute,
+  current: Grouping,
+  next: Grouping,
+) -> Cost {
+  // A new grouping is worked for at least as long as the handover to another would take.
+  until = minute + if next == current { 1 } else { handover_minutes }
+  var cost = Cost { effort: if next == current { 0 } else { handover_effort } }
+  for worked in minute..min(until, hour.end()) { cost = cost.plus(minute_cost(hour, next, worked)) }
+  if until < hour.end() { cost.plus(remaining[(until, next)]) } else { cost }
+}
+
+fn best_move(
+  hour: Forecast,
+  remaining: Remaining,
+  staff: Staff,
+  minute: Minute,
+  current: Grouping,
+) -> Grouping {
+  claim result == current or result.controllers() <= staff
+
+  var best = current, least = move_cost(hour, remaining, minute, current, current)
+  for next in Grouping.all {
+    if next.controllers() > staff { continue }
+    cost = move_cost(hour, remaining, minute, current, next)
+    if cost < least { (best, least) = (next, cost) }
+  }
+
+  best
+}
+
+fn remaining_costs(hour: Forecast, staff: Staff, earliest: Minute) -> Remaining {
+  var remaining: Remaining = Map()
+  for minute in reverse earliest..hour.end() {
+    for current in airspace.groupings_for(staff) {
+      next = best_move(hour, remaining, staff, minute, current)
+      remaining[(minute, current)] = move_cost(hour, remaining, minute, current, next)
+    }
+  }
+
+  remaining
+}
+
+fn best_changes(
+  hour: Forecast,
+  staff: Staff,
+  earliest: Minute,
+  committed: Grouping,
+) -> List<Change> {
+  claim is_workable(result, staff, earliest)
+
+  remaining = remaining_costs(hour, staff, earliest)
+  var changes = List<Change>(), minute = earliest, current = committed
+  while minute < hour.end() {
+    invariant minute >= earliest and is_workable(changes, staff, earliest)
+    invariant every change in changes { change.at + handover_minutes <= minute }
+
+    next = best_move(hour, remaining, staff, minute, current)
+    if next == current {
+      minute += 1
+    } else {
+      changes.push(Change { at: minute, grouping: next })
+      current = next
+      minute += handover_minutes
+    }
+  }
+
+  changes
+}
+
+// The schedule with the least overload. That's `plan` itself if it has no more overload and hardly
+// more effort, so the manager isn't asked to rebook for every small update.
+pub fn recommend(hour: Forecast, plan: Schedule) -> Schedule {
+  // It never needs more controllers than are available, or less notice than a handover takes.
+  claim every minute: Minute { result.grouping_at(minute).blocks.size <= plan.staff }
+  claim every change in result.booked { change.at - plan.now >= handover_minutes }
+  claim gives_notice(result, plan)
+
+  best = plan.rebooked(best_changes(hour, plan.staff, plan.earliest(), plan.committed()))
+  is_worth_it = plan_cost(hour, best).plus(Cost { effort: handover_effort }) < plan_cost(hour, plan)
+  if is_worth_it { best } else { plan }
+}
