@@ -2,11 +2,14 @@
 import extra/term_ui as ui
 import extra/tui { Style }
 import ./app { App }
+import ./briefing
 import ./chart
 import ./clock { minute_text }
 import ./schedule { Schedule, handover_minutes }
 import ./styles
 import ./watch { Watch }
+
+const notice_time = 4s
 
 // `pace` is how long a minute of the exercise lasts.
 pub fn show(edit app: App, pace: Duration) {
@@ -17,9 +20,12 @@ pub fn show(edit app: App, pace: Duration) {
   ui.canvas(height: :fixed(1), (edit frame) => chart.draw_axis(edit frame, app))
   bands(app, plan)
   selection_line(app)
-  feed_line(app.watch)
+  briefing.advice(app)
+  status_line(edit app)
 
   cursor_keys(edit app)
+  if ui.is_pressed(:char('+')) { app.change_staff(1) }
+  if ui.is_pressed(:char('-')) { app.change_staff(-1) }
   if ui.is_pressed(:char(' '), help: "pause") { app.is_paused = not app.is_paused }
   if ui.is_pressed(:char('n'), help: "next minute") { app.advance() }
   if ui.is_pressed(:char('q'), help: "quit") { ui.quit() }
@@ -68,8 +74,16 @@ fn selection_line(app: App) {
   )
 }
 
+fn status_line(edit app: App) {
+  if app.notice.is_empty() { return feed_line(app.watch) }
+  ui.label(" {app.notice}", style: styles.cursor)
+
+  // The timer is named after the notice, so that a new one gets its full time.
+  if ui.after(app.notice, notice_time) { app.notice.clear() }
+}
+
 fn feed_line(watch: Watch) {
   news = watch.updates.reversed()
     .map(update => "{minute_text(update.minute)} {update.callsign} {update.news}")
-  ui.label(news.join("  ·  "), style: styles.muted)
+  ui.label(" {news.join("  ·  ")}", style: styles.muted)
 }

@@ -81,3 +81,11 @@ test "a screen of any size can be drawn" {
     }
   }
 }
+
+test "the advice follows the staff available" {
+  var desk = Desk(staff: 1)
+  expect desk.screen().contains("Keep to the schedule.")
+  expect desk.press("-").contains("A watch has from 1 to 6 controllers.")
+  expect desk.press("+").contains("Split into NORTHWEST/SOUTH at 06:23. Decide by 06:13.")
+  expect desk.press("+++++").contains("1 of 6 staff")
+}

@@ -1,9 +1,10 @@
 // One exercise in progress: its traffic, its schedule, and the outlook that follows from them.
+import ./advice { recommend }
 import ./airways { Exercise }
 import ./clock { Minute }
 import ./feed { Update }
 import ./forecast { Forecast, is_forecast_of }
-import ./schedule { Schedule, Staff }
+import ./schedule { Schedule, Staff, gives_notice }
 import ./traffic { Traffic }
 
 const first_minute = 6 * 60
@@ -20,9 +21,12 @@ pub type Watch {
   pub readonly updates: List<Update>,
   pub readonly schedule: Schedule,
   pub readonly forecast: Forecast,
+  pub readonly advised: Schedule,
 }
-  // The forecast is never out of date.
+  // Neither the forecast nor the advice is ever out of date.
   claim is_forecast_of(@forecast, @traffic, @schedule.now)
+  claim @advised == recommend(@forecast, @schedule)
+  claim gives_notice(@advised, @schedule)
 
 pub fn Watch.new(exercise: Exercise, staff: Staff) -> Watch {
   var known = Traffic.new(), updates = List<Update>()
@@ -30,12 +34,14 @@ pub fn Watch.new(exercise: Exercise, staff: Staff) -> Watch {
     updates = latest(updates + feed.receive(edit known, exercise, minute))
   }
 
+  (hour, plan) = (Forecast.of(known, first_minute), Schedule.new(first_minute, staff))
   Watch {
     exercise,
-    forecast: Forecast.of(known, first_minute),
     traffic: known,
     updates,
-    schedule: Schedule.new(first_minute, staff),
+    advised: recommend(hour, plan),
+    schedule: plan,
+    forecast: hour,
   }
 }
 
@@ -47,4 +53,12 @@ pub fn Watch.advance(edit self) {
   @schedule.advance()
   @updates = latest(@updates + feed.receive(edit @traffic, @exercise, @schedule.now))
   @forecast = Forecast.of(@traffic, @schedule.now)
+  @advised = recommend(@forecast, @schedule)
+}
+
+// Returns false if the schedule needs more controllers than that.
+pub fn Watch.set_staff(edit self, staff: Staff) -> Bool {
+  is_set = @schedule.set_staff(staff)
+  @advised = recommend(@forecast, @schedule)
+  is_set
 }
