@@ -1,14 +1,18 @@
 // The state of the display, and what the manager can do to it.
-import ./airspace { Block, Sector }
-import ./clock { Minute }
-import ./schedule { Schedule, Staff }
-import ./watch { Watch }
+import ./airspace { Block, Grouping, Sector }
+import ./clock { Minute, minute_text }
+import ./schedule { Change, Schedule, Staff }
+import ./watch { Proposal, Watch }
+
+// A grouping is previewed from the cursor's minute, or as soon after as a handover allows.
+pub type Preview = advice | grouping(Grouping)
 
 // The selection is whichever block has `sector` at the minute `cursor`.
 pub type App {
   pub readonly watch: Watch,
   pub readonly cursor: Minute,
   pub readonly sector: Sector = :west_high,
+  pub readonly preview: Preview? = none,
   pub is_paused: Bool = false,
   // What the last key did, or why it did nothing.
   pub notice: Text = "",
@@ -16,8 +20,21 @@ pub type App {
 
 pub fn App.new(take watch: Watch) -> App { App { cursor: watch.now(), watch } }
 
+// The clock waits during a preview, so that it can't change just before Enter books it.
+pub fn App.is_held(self) -> Bool { @preview is not none }
+
+fn App.proposal(self) -> Proposal? {
+  match try @preview {
+    :advice => :advice
+    :grouping(grouping) => :change(Change { at: @change_minute(), grouping })
+  }
+}
+
 // The schedule that's drawn.
-pub fn App.plan(self) -> Schedule { @watch.schedule }
+pub fn App.plan(self) -> Schedule {
+  proposal = @proposal() else return @watch.schedule
+  @watch.preview(proposal) else panic("only a grouping that has its controllers is previewed")
+}
 
 pub fn App.block(self) -> Block { @plan().grouping_at(@cursor).block_of(@sector) }
 
@@ -41,9 +58,52 @@ pub fn App.select_below(edit self) {
 
 pub fn App.change_staff(edit self, step: Int) {
   @notice.clear()
+  @close_preview()
   staff = Staff.of(@watch.schedule.staff + step)
     else return @notice.add("A watch has from 1 to 6 controllers.")
   if not @watch.set_staff(staff) {
     @notice = "Everyone is working or booked. Combine blocks or cancel a change first."
+  }
+}
+
+pub fn App.preview_advice(edit self) { @preview = :advice }
+
+// Steps around the groupings that there are controllers for, from the one that's being shown.
+pub fn App.preview_grouping(edit self, step: Int) {
+  booked = @watch.schedule
+  shown = if @preview is some(:grouping(grouping)) {
+    grouping
+  } else {
+    booked.grouping_at(@change_minute())
+  }
+
+  choices = airspace.groupings_for(booked.staff)
+  position = choices.find(shown) else panic("a grouping that's shown has its controllers")
+  @preview = :grouping(choices[(position + step).floor_mod(choices.size)])
+}
+
+// When a previewed grouping would begin.
+pub fn App.change_minute(self) -> Minute { max(@cursor, @watch.schedule.earliest()) }
+
+pub fn App.close_preview(edit self) { @preview = none }
+
+pub fn App.book_preview(edit self) {
+  proposal = @proposal() else return
+  is_different = @plan().booked != @watch.schedule.booked
+  @notice = if is_different and @watch.book(proposal) {
+    "Scheduled."
+  } else {
+    "That changes nothing."
+  }
+
+  @close_preview()
+}
+
+pub fn App.cancel_last(edit self) {
+  @notice = match (@watch.cancel_last(), @watch.schedule.handover) {
+    (some(change), _) => "Canceled the change at {minute_text(change.at)}."
+    (none, some(change)) =>
+      "The handover for {minute_text(change.at)} has begun, so it can't be canceled."
+    (none, none) => "No change is scheduled."
   }
 }

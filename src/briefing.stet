@@ -2,9 +2,9 @@
 import extra/term_ui as ui
 import extra/tui { Style }
 import ./airspace { Grouping }
-import ./app { App }
+import ./app { App, Preview }
 import ./clock { minute_text }
-import ./schedule { Change, handover_minutes }
+import ./schedule { Change, Schedule, handover_minutes }
 import ./styles
 import ./watch { Watch }
 
@@ -16,10 +16,43 @@ fn topic(title: Str, rows: Size, content: Str, style: Style = Style {}) {
   })
 }
 
-pub fn advice(app: App) {
-  (hour, plan, advised) = (app.watch.forecast, app.watch.schedule, app.watch.advised)
-  overload = "Flight-minutes over capacity: {hour.total_excess(plan)} as booked, {hour.total_excess(advised)} as advised."
-  topic("Advice", 2, "{next_step(app.watch)}\n{overload}")
+pub fn show(app: App, plan: Schedule) {
+  if app.preview is some(preview) {
+    topic("Would be", 2, changes_text(plan), styles.preview)
+    topic(
+      "PREVIEW",
+      2,
+      "{preview_text(app, preview)}\n{comparison(app.watch, plan, "previewed")}",
+      styles.preview,
+    )
+  } else {
+    topic("Scheduled", 2, changes_text(plan))
+    topic(
+      "Advice",
+      2,
+      "{next_step(app.watch)}\n{comparison(app.watch, app.watch.advised, "advised")}",
+    )
+  }
+}
+
+fn changes_text(plan: Schedule) -> Text {
+  var parts = plan.booked.map(change_text)
+  if plan.handover is some(change) { parts.insert(0, "{change_text(change)} (handing over)") }
+  if parts.is_empty() { "{plan.open.title()} for the whole hour" } else { parts.join(", ") }
+}
+
+fn change_text(change: Change) -> Text { "{minute_text(change.at)} {change.grouping.title()}" }
+
+fn comparison(watch: Watch, other: Schedule, name: Str) -> Text {
+  (scheduled, instead) =
+    (watch.forecast.total_excess(watch.schedule), watch.forecast.total_excess(other))
+  "Flight-minutes over capacity: {scheduled} scheduled, {instead} {name}."
+}
+
+fn preview_text(app: App, preview: Preview) -> Text {
+  :grouping(grouping) = preview else return "The advice for the whole hour."
+  note = if app.change_minute() > app.cursor { " (the earliest)" } else { "" }
+  "{grouping.title()} from {minute_text(app.change_minute())}{note}, with {grouping.controllers().with_noun("controller", "controllers")}."
 }
 
 // The first way in which the advice differs from what's booked.
@@ -28,7 +61,7 @@ fn next_step(watch: Watch) -> Text {
   added = advised.first_where(change => not booked.has(change))
   if booked.first_where(change => not advised.has(change)) is some(dropped) {
     if added is none or added is some(change) and dropped.at < change.at {
-      return "Rebook without the change at {minute_text(dropped.at)}. {deadline(watch, dropped)}"
+      return "Drop the change at {minute_text(dropped.at)}. {deadline(watch, dropped)}"
     }
   }
 

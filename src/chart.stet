@@ -24,10 +24,13 @@ fn column_of(frame: Frame, hour: Forecast, minute: Minute) -> Int {
   margin + (minute - hour.start) * minute_width(frame)
 }
 
+// The row at which so many sectors have been drawn.
+fn row_after(frame: Frame, sectors: Int) -> Int { sectors * frame.rows / Sector.all.size }
+
 // The top row of a block's band, and how many rows it has.
 fn band_of(frame: Frame, block: Block) -> (Int, Int) {
-  sector_rows = frame.rows / Sector.all.size
-  (Int(block.first) * sector_rows, (Int(block.last) - Int(block.first) + 1) * sector_rows)
+  top = row_after(frame, Int(block.first))
+  (top, row_after(frame, Int(block.last) + 1) - top)
 }
 
 pub fn draw_axis(edit frame: Frame, app: App) {
@@ -68,7 +71,7 @@ fn draw_legend(edit frame: Frame, app: App, block: Block) {
   hour = app.watch.forecast
   (top, rows) = band_of(frame, block)
   for sector in Sector.all.filter(each => block.has(each)) {
-    frame.put(1, Int(sector) * (frame.rows / Sector.all.size), sector.code, styles.muted)
+    frame.put(1, row_after(frame, Int(sector)), sector.code, styles.muted)
   }
 
   is_selected = block.has(app.sector)
@@ -131,4 +134,18 @@ fn draw_bar(edit frame: Frame, hour: Forecast, block: Block, minute: Minute, is_
 pub fn load_style(hour: Forecast, block: Block, minute: Minute) -> Style {
   if hour.excess(block, minute) > 0 { return styles.overloaded }
   if hour.is_busy(block, minute) { styles.busy } else { styles.calm }
+}
+
+// How many controllers are working from each change, and the handovers that lead up to them.
+pub fn draw_staffing(edit frame: Frame, hour: Forecast, plan: Schedule) {
+  frame.put(1, 0, "Controllers", styles.heading)
+  width = minute_width(frame)
+  for minute in hour.start..hour.end() {
+    (column, grouping) = (column_of(frame, hour, minute), plan.grouping_at(minute))
+    is_handing_over = plan.grouping_at(minute + handover_minutes) != grouping
+    frame.put(column, 0, (if is_handing_over { "▒" } else { "─" }).repeat(width), styles.muted)
+    if minute == hour.start or plan.grouping_at(minute - 1) != grouping {
+      frame.put(column, 0, "{grouping.controllers()}", styles.heading)
+    }
+  }
 }

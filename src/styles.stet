@@ -6,5 +6,6 @@ pub const busy = Style { color: :yellow }
 pub const overloaded = Style { color: :red }
 pub const alarm = Style { color: :red, bold: true }
 pub const cursor = Style { color: :cyan, bold: true }
+pub const preview = Style { color: :magenta, bold: true }
 pub const muted = Style { dim: true }
 pub const heading = Style { bold: true }

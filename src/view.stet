@@ -13,23 +13,40 @@ const notice_time = 4s
 
 // `pace` is how long a minute of the exercise lasts.
 pub fn show(edit app: App, pace: Duration) {
-  if not app.is_paused and ui.every("minute", pace) { app.advance() }
+  if not app.is_paused and not app.is_held() and ui.every("minute", pace) { app.advance() }
 
-  header(app)
   plan = app.plan()
+  header(app)
   ui.canvas(height: :fixed(1), (edit frame) => chart.draw_axis(edit frame, app))
   bands(app, plan)
+  ui.canvas(
+    height: :fixed(1),
+    (edit frame) => chart.draw_staffing(edit frame, app.watch.forecast, plan),
+  )
   selection_line(app)
-  briefing.advice(app)
+  briefing.show(app, plan)
   status_line(edit app)
 
   cursor_keys(edit app)
-  if ui.is_pressed(:char('+')) { app.change_staff(1) }
-  if ui.is_pressed(:char('-')) { app.change_staff(-1) }
-  if ui.is_pressed(:char(' '), help: "pause") { app.is_paused = not app.is_paused }
-  if ui.is_pressed(:char('n'), help: "next minute") { app.advance() }
+  if app.preview is none { watch_keys(edit app) } else { preview_keys(edit app) }
+  if ui.is_pressed(:char('a'), help: "advice") { app.preview_advice() }
+  if ui.is_pressed(:char('g'), help: "grouping") { app.preview_grouping(1) }
+  if ui.is_pressed(:char('G')) { app.preview_grouping(-1) }
   if ui.is_pressed(:char('q'), help: "quit") { ui.quit() }
   ui.key_help()
+}
+
+fn watch_keys(edit app: App) {
+  if ui.is_pressed(:char(' '), help: "pause") { app.is_paused = not app.is_paused }
+  if ui.is_pressed(:char('n')) { app.advance() }
+  if ui.is_pressed(:char('x')) { app.cancel_last() }
+  if ui.is_pressed(:char('+')) { app.change_staff(1) }
+  if ui.is_pressed(:char('-')) { app.change_staff(-1) }
+}
+
+fn preview_keys(edit app: App) {
+  if ui.is_pressed(:enter, help: "schedule") { app.book_preview() }
+  if ui.is_pressed(:escape, help: "back") { app.close_preview() }
 }
 
 fn cursor_keys(edit app: App) {
@@ -53,6 +70,7 @@ fn header(app: App) {
 }
 
 fn clock_state(app: App) -> Str {
+  if app.is_held() { return "HELD   " }
   if app.is_paused { "PAUSED " } else { "running" }
 }
 

@@ -5,6 +5,9 @@ import ./schedule { Staff }
 const test_pace = 5s
 const left = "\x1b[D"
 const right = "\x1b[C"
+const up = "\x1b[A"
+const down = "\x1b[B"
+const escape = "\x1b"
 
 type Desk { app: App, session: ui.Session }
 
@@ -88,4 +91,51 @@ test "the advice follows the staff available" {
   expect desk.press("-").contains("A watch has from 1 to 6 controllers.")
   expect desk.press("+").contains("Split into NORTHWEST/SOUTH at 06:23. Decide by 06:13.")
   expect desk.press("+++++").contains("1 of 6 staff")
+}
+
+test "a preview redraws the chart and holds the clock, and Esc leaves the schedule alone" {
+  var desk = Desk()
+  screen = desk.press("g")
+  expect screen.contains("WEST/EAST from 06:10 (the earliest), with 2 controllers.")
+  expect screen.contains("1▒▒▒▒▒▒▒▒▒2───") and screen.contains("ALL       WEST")
+  expect desk.wait_a_minute().contains("06:00 HELD")
+  expect desk.press(escape).contains("ALL for the whole hour")
+  expect desk.wait_a_minute().contains("06:01 running")
+}
+
+test "only groupings that have their controllers are previewed" {
+  var desk = Desk(staff: 2)
+  for title in ["WEST/EAST", "NORTHWEST/SOUTH", "ALL"] {
+    expect desk.press("g").contains(" {title} from")
+  }
+
+  expect desk.press("G").contains("NORTHWEST/SOUTH from")
+  expect desk.press("g\r").contains("That changes nothing.")
+}
+
+test "a scheduled change is handed over, and then worked" {
+  var desk = Desk()
+  expect desk.press("g.{right}{right}\r").contains("Scheduled   06:12 WEST/EAST")
+  expect desk.press("nnnx").contains("The handover for 06:12 has begun")
+  expect desk.press("nnnnnnnn").contains("1 of 4 staff")
+  expect desk.press("n").contains("2 of 4 staff")
+  expect desk.press("---").contains("2 of 2 staff")
+    and desk.screen().contains("Everyone is working")
+  expect desk.press("{down}{down}").contains("▶EAST")
+  expect desk.press(up).contains("▶WEST")
+}
+
+test "x cancels the last change" {
+  var desk = Desk()
+  expect desk.press("g\r...g\r").contains("06:10 WEST/EAST, 06:30 NORTHWEST/SOUTH")
+  expect desk.press("x").contains("Canceled the change at 06:30.")
+  expect desk.press("xx").contains("No change is scheduled.")
+}
+
+test "the advice can be previewed and scheduled whole" {
+  var desk = Desk()
+  advised = desk.app.watch.advised.booked
+  expect desk.press("a").contains("PREVIEW") and desk.app.watch.schedule.booked.is_empty()
+  expect desk.press("\r").contains("Keep to the schedule.")
+  expect desk.app.watch.schedule.booked == advised and advised.size > 1
 }

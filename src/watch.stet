@@ -1,10 +1,11 @@
 // One exercise in progress: its traffic, its schedule, and the outlook that follows from them.
 import ./advice { recommend }
+import ./airspace { Grouping }
 import ./airways { Exercise }
 import ./clock { Minute }
 import ./feed { Update }
 import ./forecast { Forecast, is_forecast_of }
-import ./schedule { Schedule, Staff, gives_notice }
+import ./schedule { Change, Schedule, Staff, gives_notice }
 import ./traffic { Traffic }
 
 const first_minute = 6 * 60
@@ -61,4 +62,37 @@ pub fn Watch.set_staff(edit self, staff: Staff) -> Bool {
   is_set = @schedule.set_staff(staff)
   @advised = recommend(@forecast, @schedule)
   is_set
+}
+
+// What the manager can preview, and then book.
+pub type Proposal = advice | change(Change)
+
+// The schedule that a proposal would give, or none if there aren't enough controllers for it.
+pub fn Watch.preview(self, proposal: Proposal) -> Schedule? {
+  claim if result is some(plan) { gives_notice(plan, @schedule) }
+
+  match proposal {
+    :advice => @advised
+    :change(change) => @schedule.with_change(change.at, change.grouping)
+  }
+}
+
+// Returns false if there aren't enough controllers for the proposal.
+pub fn Watch.book(edit self, proposal: Proposal) -> Bool {
+  claim gives_notice(@schedule, old @schedule)
+
+  // What's booked is just what was previewed.
+  claim @schedule == ((old self).preview(proposal) else old @schedule)
+
+  @schedule = @preview(proposal) else return false
+  @advised = recommend(@forecast, @schedule)
+  true
+}
+
+pub fn Watch.cancel_last(edit self) -> Change? {
+  claim gives_notice(@schedule, old @schedule)
+
+  canceled = @schedule.cancel_last()
+  @advised = recommend(@forecast, @schedule)
+  canceled
 }
