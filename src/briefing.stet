@@ -4,6 +4,7 @@ import extra/tui { Style }
 import ./airspace { Grouping }
 import ./app { App, Preview }
 import ./clock { minute_text }
+import ./overload { Reason }
 import ./schedule { Change, Schedule, handover_minutes }
 import ./styles
 import ./watch { Watch }
@@ -17,6 +18,8 @@ fn topic(title: Str, rows: Size, content: Str, style: Style = Style {}) {
 }
 
 pub fn show(app: App, plan: Schedule) {
+  unavoidable(app.watch)
+  topic("At {minute_text(app.cursor)}", 1, selection_text(app, plan))
   if app.preview is some(preview) {
     topic("Would be", 2, changes_text(plan), styles.preview)
     topic(
@@ -33,6 +36,43 @@ pub fn show(app: App, plan: Schedule) {
       "{next_step(app.watch)}\n{comparison(app.watch, app.watch.advised, "advised")}",
     )
   }
+}
+
+// This is shown whatever else is on the screen, and no key dismisses it.
+fn unavoidable(watch: Watch) {
+  overloads = overload.unavoidable(watch.forecast, watch.advised)
+  worst = overloads.max_by(each => each.excess)
+    else return topic("Unavoidable", 1, "None this hour", styles.muted)
+  peak = "{worst.block.title} +{worst.excess} at {minute_text(worst.minute)}"
+  topic(
+    "Unavoidable",
+    1,
+    "{overloads.size} min. Worst {peak}: {reason_text(worst.reason)}",
+    styles.alarm,
+  )
+}
+
+fn reason_text(reason: Reason) -> Text {
+  match reason {
+    :too_soon => "too soon for a handover"
+    :needs_staff(controllers) => "needs {controllers} controllers"
+    :too_busy => "no grouping clears it"
+    :least_bad => "the least bad choice"
+  }
+}
+
+fn selection_text(app: App, plan: Schedule) -> Text {
+  (hour, block) = (app.watch.forecast, app.block())
+  count = "{block.title} has {hour.count(block, app.cursor).with_noun("flight", "flights")}"
+  excess = hour.excess(block, app.cursor)
+  if excess == 0 { return "{count}, and can take {block.capacity}" }
+
+  remedy: Text = match overload.verdict(hour, plan, app.watch.advised, app.cursor) {
+    :clear | :avoidable => "the advice clears it"
+    :unavoidable(reason) => reason_text(reason)
+  }
+
+  "{count}, {excess} too many: {remedy}"
 }
 
 fn changes_text(plan: Schedule) -> Text {

@@ -5,8 +5,10 @@ import ./airspace { Block, Sector }
 import ./app { App }
 import ./clock { Minute, minute_text }
 import ./forecast { Forecast, horizon_minutes }
+import ./overload { Verdict }
 import ./schedule { Schedule, handover_minutes }
 import ./styles
+import ./watch { Watch }
 
 // The columns to the left of the first minute.
 const margin = 17
@@ -147,5 +149,20 @@ pub fn draw_staffing(edit frame: Frame, hour: Forecast, plan: Schedule) {
     if minute == hour.start or plan.grouping_at(minute - 1) != grouping {
       frame.put(column, 0, "{grouping.controllers()}", styles.heading)
     }
+  }
+}
+
+table verdict_mark(verdict: Verdict) -> (Str, Style) {
+  :clear          => ("·", styles.muted)
+  :avoidable      => ("!", styles.alarm)
+  :unavoidable(_) => ("X", styles.unavoidable)
+}
+
+pub fn draw_overloads(edit frame: Frame, watch: Watch, plan: Schedule) {
+  frame.put(1, 0, "Overload", styles.heading)
+  hour = watch.forecast
+  for minute in hour.start..hour.end() {
+    (mark, style) = verdict_mark(overload.verdict(hour, plan, watch.advised, minute))
+    frame.put(column_of(frame, hour, minute), 0, mark.repeat(minute_width(frame)), style)
   }
 }

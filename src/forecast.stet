@@ -50,6 +50,12 @@ pub fn Forecast.grouping_excess(self, grouping: Grouping, minute: Minute) -> Int
   grouping.blocks.sum(block => @excess(block, minute))
 }
 
+// The block that's furthest over its capacity, or else nearest to it.
+pub fn Forecast.fullest(self, grouping: Grouping, minute: Minute) -> Block {
+  grouping.blocks.max_by(block => @count(block, minute) - block.capacity)
+    else panic("a grouping has a block")
+}
+
 // A plan's overload over the whole hour, in flight-minutes beyond capacity.
 pub fn Forecast.total_excess(self, plan: Schedule) -> Int {
   var total = 0

@@ -23,7 +23,7 @@ pub fn show(edit app: App, pace: Duration) {
     height: :fixed(1),
     (edit frame) => chart.draw_staffing(edit frame, app.watch.forecast, plan),
   )
-  selection_line(app)
+  ui.canvas(height: :fixed(1), (edit frame) => chart.draw_overloads(edit frame, app.watch, plan))
   briefing.show(app, plan)
   status_line(edit app)
 
@@ -82,14 +82,6 @@ fn bands(app: App, plan: Schedule) {
       ui.canvas((edit frame) => chart.draw_bands(edit frame, app, plan))
     }
   })
-}
-
-fn selection_line(app: App) {
-  (hour, block) = (app.watch.forecast, app.block())
-  ui.label(
-    "{minute_text(app.cursor)} {block.title} {hour.count(block, app.cursor)}/{block.capacity}",
-    style: styles.heading,
-  )
 }
 
 fn status_line(edit app: App) {

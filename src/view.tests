@@ -1,4 +1,5 @@
 // These tests drive the display with no terminal.
+import ./airspace { Grouping }
 import ./airways { Exercise }
 import ./schedule { Staff }
 
@@ -138,4 +139,42 @@ test "the advice can be previewed and scheduled whole" {
   expect desk.press("a").contains("PREVIEW") and desk.app.watch.schedule.booked.is_empty()
   expect desk.press("\r").contains("Keep to the schedule.")
   expect desk.app.watch.schedule.booked == advised and advised.size > 1
+}
+
+fn line_of(screen: Str, title: Str) -> Text {
+  screen.lines().first_where(line => line.starts_with(" {title} "))
+    else panic("there's no {title} line")
+}
+
+test "an overload that no grouping for the staff clears is marked, whatever the manager does" {
+  staff: Staff = each(1, 2, 3)
+  var desk = Desk(staff: staff)
+  screen = desk.press(each("", "a", "a\r", "g", "G\r", "x", escape))
+  known = desk.app.watch.traffic
+  marks = line_of(screen, "Overload").char_list()[17..]
+  var hopeless_minutes = 0
+  for ahead, mark in marks {
+    can_be_cleared = Grouping.all.any(grouping => {
+      grouping.blocks.size <= staff
+        and grouping.blocks.all(block => known.occupancy(block, 360 + ahead) <= block.capacity)
+    })
+
+    if can_be_cleared { continue }
+    expect mark == 'X'
+    hopeless_minutes += 1
+  }
+
+  expect marks.size == 60 and hopeless_minutes > 0
+  expect line_of(screen, "Unavoidable").contains("min. Worst")
+}
+
+test "scheduling the advice clears the avoidable marks, and leaves the others" {
+  var desk = Desk()
+  before = desk.press("....")
+  expect line_of(before, "Overload").contains("!!XX!!!!!XXX!!")
+  expect before.contains("too many: the advice clears it")
+
+  after = desk.press("a\r")
+  expect line_of(after, "Overload") == line_of(before, "Overload").replace("!", "·")
+  expect after.contains("Unavoidable 5 min. Worst WL +2 at 06:48: no grouping clears it")
 }

@@ -1,0 +1,43 @@
+import ./advice { recommend }
+import ./helpers { Load, forecast_of, load }
+import ./schedule { Staff }
+
+fn left_over(loads: [Load], staff: Staff) -> List<(Minute, Block, Int, Reason)> {
+  hour = forecast_of(loads)
+  unavoidable(hour, recommend(hour, Schedule.new(0, staff)))
+    .map(each => (each.minute, each.block, each.excess, each.reason))
+}
+
+test "an overload that the advice clears is avoidable" {
+  (hour, plan) =
+    (forecast_of([load(:west_high, 10, 20, 30), load(:north_high, 10, 20, 30)]), Schedule.new(0, 2))
+  advised = recommend(hour, plan)
+  expect verdict(hour, plan, advised, 19) == :clear
+    and verdict(hour, plan, advised, 20) == :avoidable
+  expect unavoidable(hour, advised).is_empty()
+}
+
+test "an overload is unavoidable until a handover could finish" {
+  expect left_over([load(:west_high, 10, 9, 30), load(:north_high, 10, 9, 30)], 6)
+    == [(9, :whole, 2, :too_soon)]
+}
+
+test "an overload for want of staff says how many it needs" {
+  loads = [load(:west_high, 10, 20, 21), load(:west_low, 10, 20, 21)]
+  expect left_over(loads, 2) == [(20, :whole, 2, :needs_staff(3))]
+  expect left_over(loads, 3).is_empty()
+}
+
+test "no staff can clear a single sector that has too many flights" {
+  expect left_over([load(:south_low, 20, 59, 60)], 6) == [(59, :whole, 2, :too_busy)]
+}
+
+test "a brief overload is left if regrouping for it would cause a longer one" {
+  loads = [
+    load(:north_high, 10, 15, 30),
+    load(:south_high, 10, 15, 21),
+    load(:west_high, 10, 22, 23),
+    load(:south_high, 10, 24, 30),
+  ]
+  expect left_over(loads, 2) == [(22, :northwest, 4, :least_bad)]
+}
