@@ -1,11 +1,15 @@
 // The state of the display, and what the manager can do to it.
 import ./airspace { Block, Grouping, Sector }
 import ./clock { Minute, minute_text }
+import ./peaks { Peak }
 import ./schedule { Change, Schedule, Staff }
 import ./watch { Proposal, Watch }
 
 // A grouping is previewed from the cursor's minute, or as soon after as a handover allows.
 pub type Preview = advice | grouping(Grouping)
+
+// What the middle of the screen shows.
+pub type Page = chart | flights
 
 // The selection is whichever block has `sector` at the minute `cursor`.
 pub type App {
@@ -13,6 +17,8 @@ pub type App {
   pub readonly cursor: Minute,
   pub readonly sector: Sector = :west_high,
   pub readonly preview: Preview? = none,
+  pub page: Page = :chart,
+  pub flight_row: Size = 0,
   pub is_paused: Bool = false,
   // What the last key did, or why it did nothing.
   pub notice: Text = "",
@@ -20,8 +26,9 @@ pub type App {
 
 pub fn App.new(take watch: Watch) -> App { App { cursor: watch.now(), watch } }
 
-// The clock waits during a preview, so that it can't change just before Enter books it.
-pub fn App.is_held(self) -> Bool { @preview is not none }
+// The clock waits while a page is read, and during a preview, so that it can't change just before
+// Enter books it.
+pub fn App.is_held(self) -> Bool { @preview is not none or @page != :chart }
 
 fn App.proposal(self) -> Proposal? {
   match try @preview {
@@ -55,6 +62,13 @@ pub fn App.select_above(edit self) {
 pub fn App.select_below(edit self) {
   @sector = Sector.all.get(Int(@block().last) + 1) else @sector
 }
+
+pub fn App.select_next_peak(edit self) {
+  peak = peaks.next_after(@watch.forecast, @plan(), Peak { minute: @cursor, block: @block() })
+  (@cursor, @sector) = (peak.minute, peak.block.first)
+}
+
+pub fn App.list_flights(edit self) { (@page, @flight_row) = (:flights, 0) }
 
 pub fn App.change_staff(edit self, step: Int) {
   @notice.clear()

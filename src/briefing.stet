@@ -10,7 +10,7 @@ import ./styles
 import ./watch { Watch }
 
 // Each topic has a fixed height, so that the chart doesn't jump as the words change.
-fn topic(title: Str, rows: Size, content: Str, style: Style = Style {}) {
+fn topic(title: Str, rows: Size, content: Str, style: Style = styles.plain) {
   ui.row(height: :fixed(rows), () => {
     ui.label(" {title}", style: styles.heading, width: :fixed(13))
     ui.text(content, style: style, width: :fill)

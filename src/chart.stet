@@ -77,7 +77,7 @@ fn draw_legend(edit frame: Frame, app: App, block: Block) {
   }
 
   is_selected = block.has(app.sector)
-  style = if is_selected { styles.cursor } else { Style {} }
+  style = if is_selected { styles.cursor } else { styles.plain }
   for row in 0..rows {
     frame.put(4, top + row, if row == 0 { "┐" } else if row == rows - 1 { "┘" } else { "│" }, style)
   }

@@ -1,6 +1,7 @@
 // The display's colors. Nothing is told by color alone, apart from a block that's nearly full.
 import extra/tui { Style }
 
+pub const plain = Style {}
 pub const calm = Style { color: :green }
 pub const busy = Style { color: :yellow }
 pub const overloaded = Style { color: :red }

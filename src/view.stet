@@ -5,6 +5,7 @@ import ./app { App }
 import ./briefing
 import ./chart
 import ./clock { minute_text }
+import ./flight_list
 import ./schedule { Schedule, handover_minutes }
 import ./styles
 import ./watch { Watch }
@@ -18,7 +19,11 @@ pub fn show(edit app: App, pace: Duration) {
   plan = app.plan()
   header(app)
   ui.canvas(height: :fixed(1), (edit frame) => chart.draw_axis(edit frame, app))
-  bands(app, plan)
+  match app.page {
+    :chart => bands(app, plan)
+    :flights => flight_list.show(edit app)
+  }
+
   ui.canvas(
     height: :fixed(1),
     (edit frame) => chart.draw_staffing(edit frame, app.watch.forecast, plan),
@@ -28,15 +33,26 @@ pub fn show(edit app: App, pace: Duration) {
   status_line(edit app)
 
   cursor_keys(edit app)
-  if app.preview is none { watch_keys(edit app) } else { preview_keys(edit app) }
-  if ui.is_pressed(:char('a'), help: "advice") { app.preview_advice() }
+  if app.page is :chart { chart_keys(edit app) } else { page_keys(edit app) }
+  if ui.is_pressed(:char('q'), help: "quit") { ui.quit() }
+  ui.row(padding: (1, 0), () => ui.key_help())
+}
+
+fn chart_keys(edit app: App) {
+  if ui.is_pressed(:up) { app.select_above() }
+  if ui.is_pressed(:down) { app.select_below() }
+  if ui.is_pressed(:char('f'), help: "flights") { app.list_flights() }
   if ui.is_pressed(:char('g'), help: "grouping") { app.preview_grouping(1) }
   if ui.is_pressed(:char('G')) { app.preview_grouping(-1) }
-  if ui.is_pressed(:char('q'), help: "quit") { ui.quit() }
-  ui.key_help()
+  if app.preview is none { watch_keys(edit app) } else { preview_keys(edit app) }
+}
+
+fn page_keys(edit app: App) {
+  if ui.is_pressed(:escape, help: "back") or ui.is_pressed(:char('f')) { app.page = :chart }
 }
 
 fn watch_keys(edit app: App) {
+  if ui.is_pressed(:char('a'), help: "advice") { app.preview_advice() }
   if ui.is_pressed(:char(' '), help: "pause") { app.is_paused = not app.is_paused }
   if ui.is_pressed(:char('n')) { app.advance() }
   if ui.is_pressed(:char('x')) { app.cancel_last() }
@@ -45,6 +61,7 @@ fn watch_keys(edit app: App) {
 }
 
 fn preview_keys(edit app: App) {
+  if ui.is_pressed(:char('a')) { app.preview_advice() }
   if ui.is_pressed(:enter, help: "schedule") { app.book_preview() }
   if ui.is_pressed(:escape, help: "back") { app.close_preview() }
 }
@@ -54,8 +71,7 @@ fn cursor_keys(edit app: App) {
   if ui.is_pressed(:right) { app.move_cursor(1) }
   if ui.is_pressed(:char(',')) { app.move_cursor(-10) }
   if ui.is_pressed(:char('.')) { app.move_cursor(10) }
-  if ui.is_pressed(:up) { app.select_above() }
-  if ui.is_pressed(:down) { app.select_below() }
+  if ui.is_pressed(:char('p'), help: "peak") { app.select_next_peak() }
 }
 
 fn header(app: App) {

@@ -178,3 +178,25 @@ test "scheduling the advice clears the avoidable marks, and leaves the others" {
   expect line_of(after, "Overload") == line_of(before, "Overload").replace("!", "·")
   expect after.contains("Unavoidable 5 min. Worst WL +2 at 06:48: no grouping clears it")
 }
+
+test "f lists each flight behind a peak once, even one that's crossing an internal border" {
+  var desk = Desk(size: (80, 70))
+  screen = desk.press("pf")
+  count = desk.app.watch.forecast.count(:whole, desk.app.cursor)
+  expect desk.app.watch.forecast.counts.all(counts => counts[0] <= count)
+  expect screen.contains("{count} flights in ALL")
+
+  rows = screen.lines()
+    .filter_map(line => line.split_text("│").get(1))
+    .filter(row => row.contains(" FL"))
+  expect rows.size == count and Set.of(rows.map(row => "{row.trim()[..7]}")).size == count
+  expect rows.any(row => row.contains("→"))
+}
+
+test "the list follows a previewed block, and Esc goes back one step at a time" {
+  var desk = Desk()
+  screen = desk.press("a.....{left}{left}{down}f")
+  expect screen.contains("12 flights in WL at 06:48") and screen.contains("Unavoidable 5 min")
+  expect desk.press(escape).contains("▶WL") and desk.screen().contains("PREVIEW")
+  expect not desk.press(escape).contains("PREVIEW")
+}
