@@ -65,6 +65,8 @@ pub table Block | title: Str  | first: Sector | last: Sector | capacity: Int {
 
 pub fn Block.has(self, sector: Sector) -> Bool { Int(@first) <= Int(sector) <= Int(@last) }
 
+pub fn Block.overlaps(self, other: Block) -> Bool { @has(other.first) or other.has(@first) }
+
 // The permitted groupings, from the fewest controllers to the most.
 pub table Grouping   | blocks: [Block] {
   combined           | [:whole]

@@ -1,9 +1,9 @@
 // The words below the chart.
 import extra/term_ui as ui
 import extra/tui { Style }
-import ./airspace { Grouping }
+import ./airspace { Block, Grouping }
 import ./app { App, Preview }
-import ./clock { minute_text }
+import ./clock { Minute, minute_text }
 import ./overload { Reason }
 import ./schedule { Change, Schedule, handover_minutes }
 import ./styles
@@ -19,7 +19,7 @@ fn topic(title: Str, rows: Size, content: Str, style: Style = styles.plain) {
 
 pub fn show(app: App, plan: Schedule) {
   unavoidable(app.watch)
-  topic("At {minute_text(app.cursor)}", 1, selection_text(app, plan))
+  topic("At {minute_text(app.cursor)}", 1, selection_text(app))
   if app.preview is some(preview) {
     topic("Would be", 2, changes_text(plan), styles.preview)
     topic(
@@ -61,18 +61,23 @@ fn reason_text(reason: Reason) -> Text {
   }
 }
 
-fn selection_text(app: App, plan: Schedule) -> Text {
+fn selection_text(app: App) -> Text {
   (hour, block) = (app.watch.forecast, app.block())
   count = "{block.title} has {hour.count(block, app.cursor).with_noun("flight", "flights")}"
   excess = hour.excess(block, app.cursor)
   if excess == 0 { return "{count}, and can take {block.capacity}" }
 
-  remedy: Text = match overload.verdict(hour, plan, app.watch.advised, app.cursor) {
-    :clear | :avoidable => "the advice clears it"
-    :unavoidable(reason) => reason_text(reason)
-  }
+  "{count}, {excess} too many: {remedy_text(app.watch, block, app.cursor)}"
+}
 
-  "{count}, {excess} too many: {remedy}"
+// What the advice does for the airspace of an overloaded block.
+fn remedy_text(watch: Watch, block: Block, minute: Minute) -> Text {
+  hour = watch.forecast
+  advised_blocks = watch.advised.grouping_at(minute).blocks.filter(other => other.overlaps(block))
+  left = advised_blocks.sum(other => hour.excess(other, minute))
+  if left == 0 { return "the advice clears it" }
+  if left < hour.excess(block, minute) { return "the advice cuts that to {left}" }
+  reason_text(overload.reason(hour, watch.advised, minute))
 }
 
 fn changes_text(plan: Schedule) -> Text {

@@ -44,7 +44,8 @@ pub fn verdict(hour: Forecast, plan: Schedule, advised: Schedule, minute: Minute
   :unavoidable(reason(hour, advised, minute))
 }
 
-fn reason(hour: Forecast, advised: Schedule, minute: Minute) -> Reason {
+// Why the advice leaves this minute overloaded.
+pub fn reason(hour: Forecast, advised: Schedule, minute: Minute) -> Reason {
   if minute < advised.earliest() { return :too_soon }
 
   smallest = Grouping.all.first_where(grouping => not is_overloaded(hour, grouping, minute))

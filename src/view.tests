@@ -200,3 +200,9 @@ test "the list follows a previewed block, and Esc goes back one step at a time" 
   expect desk.press(escape).contains("▶WL") and desk.screen().contains("PREVIEW")
   expect not desk.press(escape).contains("PREVIEW")
 }
+
+test "an overload that's only partly unavoidable says how much the advice would leave" {
+  var desk = Desk()
+  expect desk.press("p").contains("ALL has 39 flights, 21 too many: the advice cuts that to 1")
+  expect desk.press("a\r{down}").contains("WL has 11 flights, 1 too many: no grouping clears it")
+}
