@@ -9,7 +9,7 @@ import ./watch { Proposal, Watch }
 pub type Preview = advice | grouping(Grouping)
 
 // What the middle of the screen shows.
-pub type Page = chart | flights
+pub type Page = chart | flights | help
 
 // The selection is whichever block has `sector` at the minute `cursor`.
 pub type App {

@@ -6,6 +6,7 @@ import ./briefing
 import ./chart
 import ./clock { minute_text }
 import ./flight_list
+import ./help
 import ./schedule { Schedule, handover_minutes }
 import ./styles
 import ./watch { Watch }
@@ -22,6 +23,7 @@ pub fn show(edit app: App, pace: Duration) {
   match app.page {
     :chart => bands(app, plan)
     :flights => flight_list.show(edit app)
+    :help => help.show()
   }
 
   ui.canvas(
@@ -34,6 +36,10 @@ pub fn show(edit app: App, pace: Duration) {
 
   cursor_keys(edit app)
   if app.page is :chart { chart_keys(edit app) } else { page_keys(edit app) }
+  if ui.is_pressed(:char('?'), help: "help") {
+    app.page = if app.page is :help { :chart } else { :help }
+  }
+
   if ui.is_pressed(:char('q'), help: "quit") { ui.quit() }
   ui.row(padding: (1, 0), () => ui.key_help())
 }
@@ -48,7 +54,10 @@ fn chart_keys(edit app: App) {
 }
 
 fn page_keys(edit app: App) {
-  if ui.is_pressed(:escape, help: "back") or ui.is_pressed(:char('f')) { app.page = :chart }
+  if ui.is_pressed(:escape, help: "back") { app.page = :chart }
+  if ui.is_pressed(:char('f')) {
+    if app.page is :flights { app.page = :chart } else { app.list_flights() }
+  }
 }
 
 fn watch_keys(edit app: App) {

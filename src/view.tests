@@ -206,3 +206,11 @@ test "an overload that's only partly unavoidable says how much the advice would 
   expect desk.press("p").contains("ALL has 39 flights, 21 too many: the advice cuts that to 1")
   expect desk.press("a\r{down}").contains("WL has 11 flights, 1 too many: no grouping clears it")
 }
+
+test "the help scrolls from the keys to the permitted groupings, and covers no overload" {
+  var desk = Desk()
+  screen = desk.press("?")
+  expect screen.contains("go to the next peak") and screen.contains("Unavoidable 5 min")
+  expect desk.press(down.repeat(60)).contains("6 staff: WH 12, WL 10, NH 12, NL 10, SH 12, SL 10")
+  expect desk.press(each("?", escape)).contains("▶ALL")
+}

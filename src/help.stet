@@ -1,0 +1,60 @@
+// The page that explains the keys, the chart and the airspace.
+import extra/term_ui as ui
+import ./airspace { Grouping, Sector }
+import ./styles
+
+const keys = """
+  ← →  a minute earlier or later       a      preview the advice
+  , .  ten minutes earlier or later    g G    preview a grouping from ▼
+  ↑ ↓  another block, or flight        Enter  schedule what's previewed
+  p    go to the next peak             Esc    go back
+  f    list the block's flights at ▼   x      cancel the last change
+  + -  more or fewer controllers       Space  pause; n steps one minute
+  """
+
+const legend = """
+  Each band is one controller's block, and a bar is its flights in a minute.
+  Its capacity is at the line ___, or else at the top of the bars' row.
+  A digit above a bar is how many too many, and + is ten or more.
+  ▒ handover   ! overload that the advice clears   X unavoidable overload
+  """
+
+const map = """
+  ┌──────────┬──────────────┐
+  │          │    NORTH     │   Each area has a high sector and a low one.
+  │   WEST   ├──────────────┤   NORTHWEST is WEST and NORTH.
+  │          │    SOUTH     │   EAST is NORTH and SOUTH.
+  └──────────┴──────────────┘
+  """
+
+pub fn show() {
+  ui.panel("Help (↑ ↓ scroll)", height: :fill, padding: (1, 0), () => ui.scroll("help", () => {
+    section("Keys", keys)
+    section("The chart", legend)
+    section("The airspace", map)
+    section(
+      "Sectors, in nautical miles from the southwest corner",
+      Sector.all.map(sector_text).join("\n"),
+    )
+    section(
+      "Permitted groupings, with each block's capacity",
+      Grouping.all.map(grouping_text).join("\n"),
+    )
+  }))
+}
+
+fn section(title: Str, body: Str) {
+  ui.label(title, style: styles.heading)
+  for line in body.lines() { ui.label(line) }
+  ui.label("")
+}
+
+fn sector_text(sector: Sector) -> Text {
+  (east, north, level) = (sector.east, sector.north, sector.level)
+  "{sector.code}  {east.low} to {east.high}E, {north.low} to {north.high}N, FL{level.low} to FL{level.high}"
+}
+
+fn grouping_text(grouping: Grouping) -> Text {
+  blocks = grouping.blocks.map(block => "{block.title} {block.capacity}")
+  "{grouping.controllers()} staff: {blocks.join(", ")}"
+}
