@@ -72,7 +72,7 @@ pub fn App.list_flights(edit self) { (@page, @flight_row) = (:flights, 0) }
 
 pub fn App.change_staff(edit self, step: Int) {
   @notice.clear()
-  @close_preview()
+  @close_preview()  // It might need the controller who is leaving.
   staff = Staff.of(@watch.schedule.staff + step)
     else return @notice.add("A watch has from 1 to 6 controllers.")
   if not @watch.set_staff(staff) {
@@ -80,7 +80,13 @@ pub fn App.change_staff(edit self, step: Int) {
   }
 }
 
-pub fn App.preview_advice(edit self) { @preview = :advice }
+// An earlier "Scheduled." mustn't seem to be about this preview.
+fn App.open_preview(edit self, preview: Preview) {
+  @notice.clear()
+  @preview = preview
+}
+
+pub fn App.preview_advice(edit self) { @open_preview(:advice) }
 
 // Steps around the groupings that there are controllers for, from the one that's being shown.
 pub fn App.preview_grouping(edit self, step: Int) {
@@ -93,7 +99,7 @@ pub fn App.preview_grouping(edit self, step: Int) {
 
   choices = airspace.groupings_for(booked.staff)
   position = choices.find(shown) else panic("a grouping that's shown has its controllers")
-  @preview = :grouping(choices[(position + step).floor_mod(choices.size)])
+  @open_preview(:grouping(choices[(position + step).floor_mod(choices.size)]))
 }
 
 // When a previewed grouping would begin.

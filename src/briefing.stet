@@ -21,7 +21,12 @@ pub fn show(app: App, plan: Schedule) {
   unavoidable(app.watch)
   topic("At {minute_text(app.cursor)}", 1, selection_text(app))
   if app.preview is some(preview) {
-    topic("Would be", 2, changes_text(plan), styles.preview)
+    topic(
+      "Would be",
+      2,
+      replaced_text(app.watch.schedule, plan) + changes_text(plan),
+      styles.preview,
+    )
     topic(
       "PREVIEW",
       2,
@@ -84,6 +89,13 @@ fn changes_text(plan: Schedule) -> Text {
   var parts = plan.booked.map(change_text)
   if plan.handover is some(change) { parts.insert(0, "{change_text(change)} (handing over)") }
   if parts.is_empty() { "{plan.open.title()} for the whole hour" } else { parts.join(", ") }
+}
+
+fn replaced_text(before: Schedule, after: Schedule) -> Text {
+  times = before.booked
+    .filter(change => not after.booked.has(change))
+    .map(change => minute_text(change.at))
+  if times.is_empty() { "" } else { "(drops {times.join(", ")}) " }
 }
 
 fn change_text(change: Change) -> Text { "{minute_text(change.at)} {change.grouping.title()}" }

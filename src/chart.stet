@@ -104,7 +104,7 @@ fn draw_heading(
     (column_of(frame, hour, minute), minute_width(frame), band_of(frame, block).0)
   excess = hour.excess(block, minute)
   if excess > 0 {
-    mark: Text = if "{excess}".size <= width { "{excess}" } else { "+" }
+    mark: Text = if excess <= 9 { "{excess}" } else { "+" }
     return frame.put(column, top, mark.pad_start(width), styles.alarm)
   }
 

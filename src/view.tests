@@ -214,3 +214,9 @@ test "the help scrolls from the keys to the permitted groupings, and covers no o
   expect desk.press(down.repeat(60)).contains("6 staff: WH 12, WL 10, NH 12, NL 10, SH 12, SL 10")
   expect desk.press(each("?", escape)).contains("▶ALL")
 }
+
+test "a preview says which scheduled changes it would drop, and doesn't look scheduled itself" {
+  var desk = Desk()
+  screen = desk.press("g\r.{right}g")
+  expect screen.contains("(drops 06:10) 06:11 NORTHWEST/SOUTH") and not screen.contains("Scheduled")
+}
