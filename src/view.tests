@@ -220,3 +220,27 @@ test "a preview says which scheduled changes it would drop, and doesn't look sch
   screen = desk.press("g\r.{right}g")
   expect screen.contains("(drops 06:10) 06:11 NORTHWEST/SOUTH") and not screen.contains("Scheduled")
 }
+
+test "no keys open a grouping without its staff or a whole handover" (
+  exercise: Exercise,
+  staff: Staff,
+  choices: List<u8>,
+) {
+  set_time_limit(120s)
+  var desk = Desk(exercise, staff)
+
+  // What the controllers have been told that they'll work, in each of the next ten minutes.
+  var told = Map<Int, Grouping>()
+  for choice in choices {
+    events = desk.session.active_events().filter(event => event is not :key(:char('q'), _))
+    desk.session.send_event(events[choice % events.size])
+    expect desk.wait_a_minute().contains(" Unavoidable ")
+
+    plan = desk.app.watch.schedule
+    for minute in plan.now..plan.now + 10 {
+      _ = told.get_or_insert(minute, plan.grouping_at(minute))
+    }
+
+    expect plan.open == told[plan.now] and plan.open.blocks.size <= plan.staff
+  }
+}
