@@ -62,8 +62,19 @@ pub data Overload { minute: Minute, block: Block, excess: Int, reason: Reason }
 
 // Each minute that's overloaded even if the advice is followed.
 pub fn unavoidable(hour: Forecast, advised: Schedule) -> List<Overload> {
+  claim every minute in hour.start..hour.end() {
+    result.any(each => each.minute == minute)
+      == is_over_capacity(hour, advised.grouping_at(minute), minute)
+  }
+
   var overloads = List<Overload>()
   for minute in hour.start..hour.end() {
+    invariant every each in overloads { each.minute < minute }
+    invariant every done in hour.start..minute {
+      overloads.any(each => each.minute == done)
+        == is_over_capacity(hour, advised.grouping_at(done), done)
+    }
+
     :unavoidable(why) = verdict(hour, advised, advised, minute) else continue
     block = hour.fullest(advised.grouping_at(minute), minute)
     overloads.push(Overload { minute, block, excess: hour.excess(block, minute), reason: why })

@@ -48,6 +48,7 @@ pub fn Schedule.committed(self) -> Grouping { @handover?.grouping else @open }
 pub fn Schedule.grouping_at(self, minute: Minute) -> Grouping {
   // No minute needs more controllers than are available.
   claim result.controllers() <= @staff
+  claim if minute <= @now { result == @open }
 
   if @booked.last_where(change => change.at <= minute) is some(change) { return change.grouping }
   if @handover is some(change) and change.at <= minute { change.grouping } else { @open }

@@ -54,6 +54,7 @@ pub fn Traffic.new() -> Traffic { Traffic { flights: [] } }
 // Adds a flight, or gives a new route to one that's already known.
 pub fn Traffic.file(edit self, callsign: Str, take route: Route) {
   claim @flights.any(flight => flight.callsign == callsign and flight.route == route)
+  claim every flight in old @flights { flight.callsign == callsign or @flights.has(flight) }
 
   @cancel(callsign)
   @flights.push(Flight.new(callsign, route))
