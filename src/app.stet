@@ -1,12 +1,9 @@
 // The state of the display, and what the manager can do to it.
-import ./airspace { Block, Grouping, Sector }
+import ./airspace { Block, Sector }
 import ./clock { Minute, minute_text }
 import ./peaks { Peak }
 import ./schedule { Change, Schedule, Staff }
 import ./watch { Proposal, Watch }
-
-// A grouping is previewed from the cursor's minute, or as soon after as a handover allows.
-pub type Preview = advice | grouping(Grouping)
 
 // What the middle of the screen shows.
 pub type Page = chart | flights | help
@@ -16,7 +13,7 @@ pub type App {
   pub readonly watch: Watch,
   pub readonly cursor: Minute,
   pub readonly sector: Sector = :west_high,
-  pub readonly preview: Preview? = none,
+  pub readonly preview: Proposal? = none,
   pub page: Page = :chart,
   pub flight_row: Size = 0,
   pub is_paused: Bool = false,
@@ -30,16 +27,9 @@ pub fn App.new(take watch: Watch) -> App { App { cursor: watch.now(), watch } }
 // Enter books it.
 pub fn App.is_held(self) -> Bool { @preview is not none or @page != :chart }
 
-fn App.proposal(self) -> Proposal? {
-  match try @preview {
-    :advice => :advice
-    :grouping(grouping) => :change(Change { at: @change_minute(), grouping })
-  }
-}
-
 // The schedule that's drawn.
 pub fn App.plan(self) -> Schedule {
-  proposal = @proposal() else return @watch.schedule
+  proposal = @preview else return @watch.schedule
   @watch.preview(proposal) else panic("only a grouping that has its controllers is previewed")
 }
 
@@ -81,34 +71,40 @@ pub fn App.change_staff(edit self, step: Int) {
 }
 
 // An earlier "Scheduled." mustn't seem to be about this preview.
-fn App.open_preview(edit self, preview: Preview) {
+fn App.open_preview(edit self, preview: Proposal) {
   @notice.clear()
   @preview = preview
 }
 
 pub fn App.preview_advice(edit self) { @open_preview(:advice) }
 
-// Steps around the groupings that there are controllers for, from the one that's being shown.
+// Steps around the groupings that there are controllers for. The first step sets the change at the
+// cursor, which is then free to look around the rest of the preview.
 pub fn App.preview_grouping(edit self, step: Int) {
-  booked = @watch.schedule
-  shown = if @preview is some(:grouping(grouping)) {
-    grouping
+  shown = if @preview is some(:change(change)) {
+    change
   } else {
-    booked.grouping_at(@change_minute())
+    at = max(@cursor, @watch.schedule.earliest())
+    Change { at, grouping: @watch.schedule.grouping_at(at) }
   }
 
-  choices = airspace.groupings_for(booked.staff)
-  position = choices.find(shown) else panic("a grouping that's shown has its controllers")
-  @open_preview(:grouping(choices[(position + step).floor_mod(choices.size)]))
+  choices = airspace.groupings_for(@watch.schedule.staff)
+  position = choices.find(shown.grouping) else panic("a grouping that's shown has its controllers")
+  grouping = choices[(position + step).floor_mod(choices.size)]
+  @open_preview(:change(Change { ..shown, grouping }))
 }
 
-// When a previewed grouping would begin.
-pub fn App.change_minute(self) -> Minute { max(@cursor, @watch.schedule.earliest()) }
+// The change stops at the earliest minute that a handover allows, and at the end of the hour.
+pub fn App.move_previewed_change(edit self, minutes: Int) {
+  some(:change(change)) = @preview else return
+  at = (change.at + minutes).clamp(@watch.schedule.earliest(), @watch.forecast.end() - 1)
+  @open_preview(:change(Change { ..change, at }))
+}
 
 pub fn App.close_preview(edit self) { @preview = none }
 
 pub fn App.book_preview(edit self) {
-  proposal = @proposal() else return
+  proposal = @preview else return
   is_different = @plan().booked != @watch.schedule.booked
   @notice = if is_different and @watch.book(proposal) {
     "Scheduled."

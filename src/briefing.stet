@@ -2,12 +2,12 @@
 import extra/term_ui as ui
 import extra/tui { Style }
 import ./airspace { Block, Grouping }
-import ./app { App, Preview }
+import ./app { App }
 import ./clock { Minute, minute_text }
 import ./overload { Reason }
 import ./schedule { Change, Schedule, handover_minutes }
 import ./styles
-import ./watch { Watch }
+import ./watch { Proposal, Watch }
 
 // Each topic has a fixed height, so that the chart doesn't jump as the words change.
 fn topic(title: Str, rows: Size, content: Str, style: Style = styles.plain) {
@@ -20,27 +20,19 @@ fn topic(title: Str, rows: Size, content: Str, style: Style = styles.plain) {
 pub fn show(app: App, plan: Schedule) {
   unavoidable(app.watch)
   topic("At {minute_text(app.cursor)}", 1, selection_text(app))
-  if app.preview is some(preview) {
-    topic(
-      "Would be",
-      2,
-      replaced_text(app.watch.schedule, plan) + changes_text(plan),
-      styles.preview,
-    )
-    topic(
-      "PREVIEW",
-      2,
-      "{preview_text(app, preview)}\n{comparison(app.watch, plan, "previewed")}",
-      styles.preview,
-    )
-  } else {
-    topic("Scheduled", 2, changes_text(plan))
-    topic(
-      "Advice",
-      2,
-      "{next_step(app.watch)}\n{comparison(app.watch, app.watch.advised, "advised")}",
-    )
-  }
+  if app.preview is some(proposal) { preview(app.watch, proposal, plan) } else { advice(app.watch) }
+}
+
+fn advice(watch: Watch) {
+  topic("Scheduled", 2, changes_text(watch.schedule))
+  topic("Advice", 1, next_step(watch))
+  topic("", 1, comparison(watch, watch.advised, "advised"))
+}
+
+fn preview(watch: Watch, proposal: Proposal, plan: Schedule) {
+  topic("Would be", 2, replaced_text(watch.schedule, plan) + changes_text(plan), styles.preview)
+  topic("PREVIEW", 1, proposal_text(watch, proposal), styles.preview)
+  topic("", 1, comparison(watch, plan, "previewed"), styles.preview)
 }
 
 // This is shown whatever else is on the screen, and no key dismisses it.
@@ -106,10 +98,10 @@ fn comparison(watch: Watch, other: Schedule, name: Str) -> Text {
   "Flight-minutes over capacity: {scheduled} scheduled, {instead} {name}."
 }
 
-fn preview_text(app: App, preview: Preview) -> Text {
-  :grouping(grouping) = preview else return "The advice for the whole hour."
-  note = if app.change_minute() > app.cursor { " (the earliest)" } else { "" }
-  "{grouping.title()} from {minute_text(app.change_minute())}{note}, with {grouping.controllers().with_noun("controller", "controllers")}."
+fn proposal_text(watch: Watch, proposal: Proposal) -> Text {
+  :change(Change { at, grouping }) = proposal else return "The advice for the whole hour."
+  from = minute_text(at) + if at == watch.schedule.earliest() { " (earliest)" } else { "" }
+  "{grouping.title()} from {from}, {grouping.controllers()} staff. [ and ] move it."
 }
 
 // The first way in which the advice differs from what's booked.
@@ -117,9 +109,9 @@ fn next_step(watch: Watch) -> Text {
   (booked, advised) = (watch.schedule.booked, watch.advised.booked)
   added = advised.first_where(change => not booked.has(change))
   if booked.first_where(change => not advised.has(change)) is some(dropped) {
-    if added is none or added is some(change) and dropped.at < change.at {
-      return "Drop the change at {minute_text(dropped.at)}. {deadline(watch, dropped)}"
-    }
+    (time, decide) = (minute_text(dropped.at), deadline(watch, dropped))
+    later = added else return "Cancel the change at {time}. {decide}"
+    if dropped.at <= later.at { return "Replace {time} with {change_text(later)}. {decide}" }
   }
 
   change = added else return "Keep to the schedule."

@@ -6,8 +6,8 @@ import ./styles
 const keys = """
   ← →  a minute earlier or later       a      preview the advice
   , .  ten minutes earlier or later    g G    preview a grouping from ▼
-  ↑ ↓  another block, or flight        Enter  schedule what's previewed
-  p    go to the next peak             Esc    go back
+  ↑ ↓  another block, or flight        [ ]    start it earlier or later
+  p    go to the next peak             Enter  schedule it; Esc goes back
   f    list the block's flights at ▼   x      cancel the last change
   + -  more or fewer controllers       Space  pause; n steps one minute
   """

@@ -71,6 +71,8 @@ fn watch_keys(edit app: App) {
 
 fn preview_keys(edit app: App) {
   if ui.is_pressed(:char('a')) { app.preview_advice() }
+  if ui.is_pressed(:char('[')) { app.move_previewed_change(-1) }
+  if ui.is_pressed(:char(']')) { app.move_previewed_change(1) }
   if ui.is_pressed(:enter, help: "schedule") { app.book_preview() }
   if ui.is_pressed(:escape, help: "back") { app.close_preview() }
 }

@@ -97,7 +97,7 @@ test "the advice follows the staff available" {
 test "a preview redraws the chart and holds the clock, and Esc leaves the schedule alone" {
   var desk = Desk()
   screen = desk.press("g")
-  expect screen.contains("WEST/EAST from 06:10 (the earliest), with 2 controllers.")
+  expect screen.contains("WEST/EAST from 06:10 (earliest), 2 staff.")
   expect screen.contains("1▒▒▒▒▒▒▒▒▒2───") and screen.contains("ALL       WEST")
   expect desk.wait_a_minute().contains("06:00 HELD")
   expect desk.press(escape).contains("ALL for the whole hour")
@@ -116,7 +116,7 @@ test "only groupings that have their controllers are previewed" {
 
 test "a scheduled change is handed over, and then worked" {
   var desk = Desk()
-  expect desk.press("g.{right}{right}\r").contains("Scheduled   06:12 WEST/EAST")
+  expect desk.press("g[]]\r").contains("Scheduled   06:12 WEST/EAST")
   expect desk.press("nnnx").contains("The handover for 06:12 has begun")
   expect desk.press("nnnnnnnn").contains("1 of 4 staff")
   expect desk.press("n").contains("2 of 4 staff")
@@ -243,4 +243,10 @@ test "no keys open a grouping without its staff or a whole handover" (
 
     expect plan.open == told[plan.now] and plan.open.blocks.size <= plan.staff
   }
+}
+
+test "looking at a preview's peak doesn't move the change" {
+  var desk = Desk()
+  expect desk.press("..gp").contains("too many") and desk.app.cursor > 380
+  expect desk.press("\r").contains("Scheduled   06:20 WEST/EAST")
 }
