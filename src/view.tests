@@ -250,3 +250,11 @@ test "looking at a preview's peak doesn't move the change" {
   expect desk.press("..gp").contains("too many") and desk.app.cursor > 380
   expect desk.press("\r").contains("Scheduled   06:20 WEST/EAST")
 }
+
+test "the advice names a change that should be replaced or canceled" {
+  var desk = Desk()
+  expect desk.press("G\r").contains("Replace 06:10 with 06:23 WEST/NORTH/SOUTH. Decide NOW.")
+
+  desk = Desk(staff: 2)
+  expect desk.press("a\r.....G\r").contains("Cancel the change at 06:50. Decide by 06:40.")
+}

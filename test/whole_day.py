@@ -12,7 +12,8 @@ signal.alarm(300)
 keyboard, terminal = pty.openpty()
 fcntl.ioctl(terminal, termios.TIOCSWINSZ, struct.pack("4H", 50, 200, 0, 0))
 options = ["--exercise", "4294967295", "--staff", "6", "--pace", "1ms"]
-program = subprocess.Popen([os.environ["PROGRAM"], *options], stdin=terminal, stdout=terminal)
+command = [os.environ["PROGRAM"], *options]
+program = subprocess.Popen(command, stdin=terminal, stdout=terminal, stderr=subprocess.PIPE)
 os.close(terminal)
 
 
@@ -20,7 +21,6 @@ def wait_for(text):
     recent = b""
     while text not in recent:
         recent = recent[-len(text):] + os.read(keyboard, 65536)
-        assert b"panic" not in recent.lower(), recent
 
 
 # The watch starts at 06:00, and each hour first appears at the far end of the time axis.
@@ -35,4 +35,6 @@ try:
 except OSError:
     pass  # The program has closed its terminal.
 
-assert program.wait() == 0
+# The display survives a panic, and reports it only as it closes.
+_, errors = program.communicate()
+assert (program.returncode, errors) == (0, b""), errors
