@@ -20,9 +20,7 @@ pub fn Span.shared_with(self, other: Span) -> Span {
 pub fn Span.overlaps(self, other: Span) -> Bool {
   claim result == any time: Second { @has(time) and other.has(time) }
 
-  shared = @shared_with(other)
-  prove shared.is_empty() or @has(shared.start) and other.has(shared.start)
-  not shared.is_empty()
+  not @shared_with(other).is_empty()
 }
 
 pub fn minute_text(minute: Minute) -> Text {
