@@ -87,8 +87,8 @@ fn cursor_keys(edit app: App) {
 
 fn header(app: App) {
   plan = app.watch.schedule
-  ui.row(padding: (1, 0), style: Style { reverse: true }, () => {
-    ui.label("{minute_text(plan.now)} {clock_state(app)}  Workload Outlook #{app.watch.exercise}")
+  ui.row(gap: 1, padding: (1, 0), style: Style { reverse: true }, () => {
+    ui.label("{minute_text(plan.now)} {clock_state(app)}  Outlook #{app.watch.exercise}")
     ui.spacer()
     ui.label(
       "{plan.open.controllers()} of {plan.staff} staff in use  Handover {handover_minutes} min"

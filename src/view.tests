@@ -258,3 +258,8 @@ test "the advice names a change that should be replaced or canceled" {
   desk = Desk(staff: 2)
   expect desk.press("a\r.....G\r").contains("Cancel the change at 06:50. Decide by 06:40.")
 }
+
+test "the header has room for the largest exercise number" {
+  var desk = Desk(4_294_967_295)
+  expect desk.screen().contains("#4294967295  ") and desk.screen().contains("Handover 10 min")
+}

@@ -36,7 +36,7 @@ fn main() {
   :started(child) = exec.start(program, options) else panic("it didn't start")
   terminal = Exec.stream(child, :input) else panic("it has no terminal")
   var screen = tui.Pane.new(80, 24, 0)
-  wait_for(terminal, edit screen, "Workload Outlook")
+  wait_for(terminal, edit screen, "Outlook #1")
   for (keys, text) in steps {
     terminal.add(keys.bytes)
     wait_for(terminal, edit screen, text)
