@@ -13,3 +13,18 @@
 5. Nothing is recommended or scheduled with less notice than a handover takes.
 6. Unavoidable overloads stay visible.
 7. The flights listed behind a peak are the ones that were counted in it.
+
+## Other rules
+- A point on a border belongs to the sector that's east of it, north of it or above it.
+- A block is overloaded when it has more flights than its capacity. It's yellow at its capacity, or one below.
+- The advice has the fewest flight-minutes over capacity in the hour. After that it prefers fewer controllers, fewer nearly full blocks and fewer handovers.
+- What's already scheduled stays the advice while it has no more overload than the best plan, and hardly more effort.
+- An overload is unavoidable if it remains under the advice. That includes one which could be cleared only by causing at least as much at another time.
+- Only one handover runs at a time, so changes are at least ten minutes apart. Once a handover has begun, its change can't be canceled.
+- Scheduling a grouping replaces any scheduled change that's less than ten minutes from it. Scheduling the advice replaces them all. A preview says which would go.
+- Nothing is scheduled unless the manager presses Enter.
+- Staff can't be reduced below what the open grouping or a scheduled one needs.
+- The clock is held during a preview, and while the flight list or the help is open.
+- Every exercise starts at 06:00 with all the sectors combined, has a rush every two hours, and runs until the manager quits. Nothing is saved.
+- An update never changes where a flight has already been.
+- On a terminal that's too small, the chart gives way before the overload lines do.
