@@ -221,10 +221,13 @@ test "a preview says which scheduled changes it would drop, and doesn't look sch
   expect screen.contains("(drops 06:10) 06:11 NORTHWEST/SOUTH") and not screen.contains("Scheduled")
 }
 
+// This is enough presses for several handovers.
+type KeyChoices = List<u8> where it.size <= 120
+
 test "no keys open a grouping without its staff or a whole handover" (
   exercise: Exercise,
   staff: Staff,
-  choices: List<u8>,
+  choices: KeyChoices,
 ) {
   set_time_limit(120s)
   var desk = Desk(exercise, staff)
