@@ -1,6 +1,7 @@
 // These tests drive the display with no terminal.
 import ./airspace { Grouping }
 import ./airways { Exercise }
+import ./overload_model { OverloadLines, expected_lines }
 import ./schedule { Staff }
 
 const test_pace = 5s
@@ -146,6 +147,42 @@ fn line_of(screen: Str, title: Str) -> Text {
     else panic("there's no {title} line")
 }
 
+fn overload_lines(screen: Str) -> OverloadLines {
+  OverloadLines {
+    marks: line_of(screen, "Overload")[17..],
+    summary: line_of(screen, "Unavoidable")[13..],
+  }
+}
+
+fn Desk.expected(self) -> OverloadLines { expected_lines(@app.watch, @app.plan()) }
+
+test "every page's overload lines follow the traffic, from one rush to the next" {
+  set_time_limit(120s)
+  var summaries = "", marks = ""
+  for (exercise, staff) in [(0, 1), (1, 2), (2, 2), (3, 3), (4, 4), (5, 6)] {
+    var desk = Desk(u32(exercise), staff)
+    for round in 0..10 {
+      // Each page is seen with the schedule, and then with a preview.
+      for key in ["f", "?", "?", "G", "f", "?", "?", "a"] {
+        shown = overload_lines(desk.press(key))
+        expect shown == desk.expected()
+        summaries.add(shown.summary)
+        marks.add(shown.marks)
+      }
+
+      // This manager takes the advice only now and then, so some of it comes too late.
+      _ = desk.press(if round % 3 == 2 { "\r" } else { escape })
+      for _ in 0..13 { desk.app.advance() }
+    }
+  }
+
+  for words in ["None", "too soon", "controllers", "no grouping", "least bad"] {
+    expect summaries.contains(words)
+  }
+
+  expect marks.contains("!") and marks.contains("X")
+}
+
 test "an overload that no grouping for the staff clears is marked, whatever the manager does" {
   staff: Staff = each(1, 2, 3)
   var desk = Desk(staff: staff)
@@ -224,7 +261,7 @@ test "a preview says which scheduled changes it would drop, and doesn't look sch
 // This is enough presses for several handovers.
 type KeyChoices = List<u8> where it.size <= 120
 
-test "no keys open a grouping without its staff or a whole handover" (
+test "no keys hide an overload, or open a grouping without its staff or a whole handover" (
   exercise: Exercise,
   staff: Staff,
   choices: KeyChoices,
@@ -237,7 +274,7 @@ test "no keys open a grouping without its staff or a whole handover" (
   for choice in choices {
     events = desk.session.active_events().filter(event => event is not :key(:char('q'), _))
     desk.session.send_event(events[choice % events.size])
-    expect desk.wait_a_minute().contains(" Unavoidable ")
+    expect overload_lines(desk.wait_a_minute()) == desk.expected()
 
     plan = desk.app.watch.schedule
     for minute in plan.now..plan.now + 10 {

@@ -1,0 +1,52 @@
+// What the two overload lines have to say. It's worked out from the traffic, without the forecast
+// or the overload module, so that a slip in either shows as a difference.
+import ./airspace { Block, Grouping }
+import ./clock { Minute, minute_text }
+import ./schedule { Schedule }
+import ./watch { Watch }
+
+// `marks` has a character for each minute of the hour.
+pub data OverloadLines { marks: Text, summary: Text }
+
+// `plan` is the schedule that's drawn, which may be a preview.
+pub fn expected_lines(watch: Watch, plan: Schedule) -> OverloadLines {
+  var marks = "", minutes_left = 0, most = 0, worst = ""
+  for minute in watch.now()..watch.now() + 60 {
+    over = Block.all.map(block => watch.traffic.occupancy(block, minute) - block.capacity)
+    (drawn, advised) = (plan.grouping_at(minute), watch.advised.grouping_at(minute))
+    obstacle = obstacle_at(watch.schedule, minute, over)
+    is_left = obstacle is not none or not copes(advised, over)
+    marks.add(if copes(drawn, over) { "·" } else if is_left { "X" } else { "!" })
+    if copes(advised, over) { continue }
+
+    minutes_left += 1
+    for block in advised.blocks {
+      if over[Int(block)] <= most { continue }
+      most = over[Int(block)]
+      why = obstacle else "the least bad choice"
+      worst = "{block.title} +{most} at {minute_text(minute)}: {why}"
+    }
+  }
+
+  summary: Text = if minutes_left == 0 {
+    "None this hour"
+  } else {
+    "{minutes_left} min. Worst {worst}"
+  }
+
+  OverloadLines { marks, summary }
+}
+
+// `over` has each block's flights, less its capacity.
+fn copes(grouping: Grouping, over: [Int]) -> Bool {
+  grouping.blocks.all(block => over[Int(block)] <= 0)
+}
+
+// What would stop any advice from clearing an overload in this minute.
+fn obstacle_at(plan: Schedule, minute: Minute, over: [Int]) -> Text? {
+  if minute < (plan.handover?.at else plan.now) + 10 { return "too soon for a handover" }
+
+  sizes = Grouping.all.filter(each => copes(each, over)).map(each => each.blocks.size)
+  needed = sizes.min() else return "no grouping clears it"
+  if needed > plan.staff { "needs {needed} controllers" } else { none }
+}
