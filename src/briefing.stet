@@ -18,7 +18,6 @@ fn topic(title: Str, rows: Size, content: Str, style: Style = styles.plain) {
 }
 
 pub fn show(app: App, plan: Schedule) {
-  unavoidable(app.watch)
   topic("At {minute_text(app.cursor)}", 1, selection_text(app))
   if app.preview is some(proposal) { preview(app.watch, proposal, plan) } else { advice(app.watch) }
 }
@@ -36,14 +35,14 @@ fn preview(watch: Watch, proposal: Proposal, plan: Schedule) {
 }
 
 // This is shown whatever else is on the screen, and no key dismisses it.
-fn unavoidable(watch: Watch) {
+pub fn unavoidable(watch: Watch, rows: Size) {
   overloads = overload.unavoidable(watch.forecast, watch.advised)
   worst = overloads.max_by(each => each.excess)
-    else return topic("Unavoidable", 1, "None this hour", styles.muted)
+    else return topic("Unavoidable", rows, "None this hour", styles.muted)
   peak = "{worst.block.title} +{worst.excess} at {minute_text(worst.minute)}"
   topic(
     "Unavoidable",
-    1,
+    rows,
     "{overloads.size} min. Worst {peak}: {reason_text(worst.reason)}",
     styles.alarm,
   )

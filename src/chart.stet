@@ -158,11 +158,33 @@ table verdict_mark(verdict: Verdict) -> (Str, Style) {
   :unavoidable(_) => ("X", styles.unavoidable)
 }
 
+// How many rows the hour's marks take. Each row has a multiple of ten minutes.
+pub fn overload_rows(columns: Size) -> Size {
+  match columns - margin {
+    60.. => 1
+    30..=59 => 2
+    20..=29 => 3
+    else => 6
+  }
+}
+
+// Marks that wrap can't be read from the time axis, so each of their rows says when it starts.
 pub fn draw_overloads(edit frame: Frame, watch: Watch, plan: Schedule) {
   frame.put(1, 0, "Overload", styles.heading)
-  hour = watch.forecast
-  for minute in hour.start..hour.end() {
+  (hour, rows, width) = (watch.forecast, overload_rows(frame.columns), minute_width(frame))
+  row_minutes = horizon_minutes / rows
+  for ahead in 0..horizon_minutes {
+    (minute, row, place) = (hour.start + ahead, ahead / row_minutes, ahead % row_minutes)
+    if rows > 1 and place == 0 {
+      time = "{minute_text(minute)} "
+      frame.put(margin - time.size, row, time, styles.muted)
+    }
+
     (mark, style) = verdict_mark(overload.verdict(hour, plan, watch.advised, minute))
-    frame.put(column_of(frame, hour, minute), 0, mark.repeat(minute_width(frame)), style)
+    frame.put(margin + place * width, row, mark.repeat(width), style)
+  }
+
+  if frame.rows < rows or frame.columns < margin + row_minutes {
+    frame.put(frame.columns - 1, frame.rows - 1, "…", styles.alarm)
   }
 }

@@ -17,22 +17,7 @@ const notice_time = 4s
 pub fn show(edit app: App, pace: Duration) {
   if not app.is_paused and not app.is_held() and ui.every("minute", pace) { app.advance() }
 
-  plan = app.plan()
-  header(app)
-  ui.canvas(height: :fixed(1), (edit frame) => chart.draw_axis(edit frame, app))
-  match app.page {
-    :chart => bands(app, plan)
-    :flights => flight_list.show(edit app)
-    :help => help.show()
-  }
-
-  ui.canvas(
-    height: :fixed(1),
-    (edit frame) => chart.draw_staffing(edit frame, app.watch.forecast, plan),
-  )
-  ui.canvas(height: :fixed(1), (edit frame) => chart.draw_overloads(edit frame, app.watch, plan))
-  briefing.show(app, plan)
-  status_line(edit app)
+  ui.with_size((columns, rows) => lay_out(edit app, columns, rows))
 
   cursor_keys(edit app)
   if app.page is :chart { chart_keys(edit app) } else { page_keys(edit app) }
@@ -41,6 +26,36 @@ pub fn show(edit app: App, pace: Duration) {
   }
 
   if ui.is_pressed(:char('q'), help: "quit") { ui.quit() }
+}
+
+// The overload marks and their summary come first on a small terminal. What's above them is drawn
+// only in the rows that they can spare, and what's below them is cut off by the screen's edge.
+fn lay_out(edit app: App, columns: Size, rows: Size) {
+  plan = app.plan()
+  wrapped_rows = chart.overload_rows(columns)
+  spare_rows = rows - 2 * wrapped_rows
+  has_timeline = columns >= chart.min_columns and spare_rows >= 3
+
+  if spare_rows >= 1 { header(app) }
+  if has_timeline {
+    ui.canvas(height: :fixed(1), (edit frame) => chart.draw_axis(edit frame, app))
+  }
+
+  page(edit app, plan)
+  if has_timeline {
+    ui.canvas(
+      height: :fixed(1),
+      (edit frame) => chart.draw_staffing(edit frame, app.watch.forecast, plan),
+    )
+  }
+
+  ui.canvas(
+    height: :fixed(min(wrapped_rows, rows / 2)),
+    (edit frame) => chart.draw_overloads(edit frame, app.watch, plan),
+  )
+  briefing.unavoidable(app.watch, wrapped_rows)
+  briefing.show(app, plan)
+  status_line(edit app)
   ui.row(padding: (1, 0), () => ui.key_help())
 }
 
@@ -101,13 +116,14 @@ fn clock_state(app: App) -> Str {
   if app.is_paused { "PAUSED " } else { "running" }
 }
 
-fn bands(app: App, plan: Schedule) {
-  ui.with_size((columns, rows) => {
-    if columns < chart.min_columns or rows < chart.min_rows {
+// Inside `with_size`, a page gets only the rows that are left over, however many it wants.
+fn page(edit app: App, plan: Schedule) {
+  ui.with_size((columns, rows) => match app.page {
+    :chart if columns < chart.min_columns or rows < chart.min_rows =>
       ui.text("The chart needs a terminal of 80 by 24.")
-    } else {
-      ui.canvas((edit frame) => chart.draw_bands(edit frame, app, plan))
-    }
+    :chart => ui.canvas((edit frame) => chart.draw_bands(edit frame, app, plan))
+    :flights => flight_list.show(edit app)
+    :help => help.show()
   })
 }
 

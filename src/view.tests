@@ -147,10 +147,21 @@ fn line_of(screen: Str, title: Str) -> Text {
     else panic("there's no {title} line")
 }
 
+// The row with this title and those that it wraps onto, from `column` on.
+fn wrapped_rows(screen: Str, title: Str, column: Size) -> List<Text> {
+  var rows = List<Text>(), is_inside = false
+  for line in screen.lines() {
+    is_inside = line.starts_with(" {title} ") or is_inside and line.starts_with("  ")
+    if is_inside { rows.push(line[column..]) }
+  }
+
+  rows
+}
+
 fn overload_lines(screen: Str) -> OverloadLines {
   OverloadLines {
-    marks: line_of(screen, "Overload")[17..],
-    summary: line_of(screen, "Unavoidable")[13..],
+    marks: wrapped_rows(screen, "Overload", 17).join(""),
+    summary: wrapped_rows(screen, "Unavoidable", 13).join(" "),
   }
 }
 
@@ -181,6 +192,59 @@ test "every page's overload lines follow the traffic, from one rush to the next"
   }
 
   expect marks.contains("!") and marks.contains("X")
+}
+
+test "on a narrow terminal the marks wrap, and each row says when it starts" {
+  var desk = Desk(size: (60, 20))
+  expect desk.screen().contains("""
+     Overload  06:00 ·······················!!!!!!!
+               06:30 !!!!!!!!!!!XX!!!!!XXX!!!!!!!!!
+     Unavoidable 5 min. Worst WL +2 at 06:48: no grouping clears
+                 it
+    """)
+}
+
+test "every page gives way to the overload lines on a small terminal" {
+  set_time_limit(120s)
+  var desk = Desk(staff: each(2, 4))
+  for _ in 0..each(0, 41) { desk.app.advance() }
+  _ = desk.press(each("", "f", "?", "g"))
+  expected = desk.expected()
+  for (columns, fewest_rows) in [
+    (27, 12),
+    (36, 12),
+    (37, 6),
+    (46, 6),
+    (47, 4),
+    (76, 4),
+    (77, 2),
+    (136, 2),
+  ] {
+    for rows in fewest_rows..=24 {
+      desk.session.resize((columns, rows))
+
+      // The screen ends in an ellipsis when the lines below these are cut off.
+      expect overload_lines(desk.screen().trim_end().trim_suffix("…").trim_end()) == expected
+    }
+  }
+}
+
+test "a wide terminal repeats each mark, and loses none" {
+  (columns, width) = each((137, 2), (196, 2), (197, 3))
+  var desk = Desk(size: (columns, 24))
+  widened = desk.expected().marks.char_list().map(mark => "{mark}".repeat(width)).join("")
+  expect overload_lines(desk.screen()).marks == widened
+}
+
+test "marks that can't fit say that they're cut, and the overloaded minutes are still counted" {
+  var desk = Desk(size: each((26, 24), (20, 12), (27, 11), (37, 5), (60, 3), (60, 2)))
+  shown = overload_lines(desk.press(each("", "f", "?")))
+  expect shown.marks.ends_with("…") and shown.summary.starts_with("5 min.")
+}
+
+test "a terminal of one row has the unavoidable overloads" {
+  var desk = Desk(size: (80, 1))
+  expect desk.screen().contains("Unavoidable 5 min. Worst WL +2 at 06:48: no grouping clears it")
 }
 
 test "an overload that no grouping for the staff clears is marked, whatever the manager does" {
