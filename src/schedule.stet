@@ -50,6 +50,17 @@ pub fn Schedule.grouping_at(self, minute: Minute) -> Grouping {
   claim result.controllers() <= @staff
   claim if minute <= @now { result == @open }
 
+  // A booked change is worked from its own minute until the next one's.
+  claim every change in @booked {
+    if change.at <= minute and not @booked.any(next => change.at < next.at <= minute) {
+      result == change.grouping
+    }
+  }
+
+  claim if @booked.all(change => change.at > minute) {
+    result == if minute < (@handover?.at else @now) { @open } else { @committed() }
+  }
+
   if @booked.last_where(change => change.at <= minute) is some(change) { return change.grouping }
   if @handover is some(change) and change.at <= minute { change.grouping } else { @open }
 }
@@ -80,8 +91,29 @@ pub fn Schedule.rebooked(self, take changes: List<Change>) -> Schedule {
 // replaces any booked change whose handover would overlap its own. Returns none if there aren't
 // enough controllers for it.
 pub fn Schedule.with_change(self, from: Minute, grouping: Grouping) -> Schedule? {
+  spec start = max(from, @earliest())
   claim (result is none) == (grouping.controllers() > @staff)
   claim if result is some(changed) { gives_notice(changed, self) }
+
+  // The grouping is worked from `start` until the next change that's a whole handover after it.
+  // The rest is as it was, without the changes that were less than a handover before `start`.
+  claim if result is some(changed) {
+    every minute: Minute {
+      changed.grouping_at(minute)
+        == if minute < start {
+          @grouping_at(min(minute, start - handover_minutes))
+        } else if @booked.any(later => start + handover_minutes <= later.at <= minute) {
+          @grouping_at(minute)
+        } else {
+          grouping
+        }
+    }
+  }
+
+  // Nothing else is booked.
+  claim if result is some(changed) {
+    every change in changed.booked { change.at == start or @booked.has(change) }
+  }
 
   if grouping.controllers() > @staff { return none }
 
@@ -92,12 +124,29 @@ pub fn Schedule.with_change(self, from: Minute, grouping: Grouping) -> Schedule?
   @rebooked(changes).without_idle_changes()
 }
 
+// What's worked at `minute`, if `changes` follow `first`.
+pub spec fn worked_at(changes: [Change], first: Grouping, minute: Int) -> Grouping {
+  changes.last_where(change => change.at <= minute)?.grouping else first
+}
+
 // A change to the grouping that's already being worked would only get in the way of real ones.
 fn Schedule.without_idle_changes(self) -> Schedule {
   claim gives_notice(result, self)
 
+  // No minute is worked differently, so no real change is dropped.
+  claim every minute: Minute { result.grouping_at(minute) == @grouping_at(minute) }
+  claim every change in result.booked { @booked.has(change) }
+
   var changes = List<Change>()
-  for change in @booked {
+  for done, change in @booked {
+    invariant every kept in changes { @booked[..done].has(kept) }
+    invariant is_workable(changes, @staff, (@handover?.at else @now) + handover_minutes)
+    invariant (changes.last()?.grouping else @committed())
+      == (@booked[..done].last()?.grouping else @committed())
+    invariant every minute: Minute {
+      worked_at(changes, @committed(), minute) == worked_at(@booked[..done], @committed(), minute)
+    }
+
     if change.grouping != (changes.last()?.grouping else @committed()) { changes.push(change) }
   }
 
@@ -107,6 +156,8 @@ fn Schedule.without_idle_changes(self) -> Schedule {
 // Calls off the last booked change, and returns it.
 pub fn Schedule.cancel_last(edit self) -> Change? {
   claim gives_notice(self, old self)
+  claim result == (old @booked).last()
+  claim old @booked == if result is some(canceled) { @booked + [canceled] } else { @booked }
 
   @booked.pop()
 }
@@ -115,6 +166,10 @@ pub fn Schedule.cancel_last(edit self) -> Change? {
 pub fn Schedule.set_staff(edit self, staff: Staff) -> Bool {
   claim @staff == if result { staff } else { old @staff }
   claim if staff >= old @staff { result }
+
+  // Nothing is called off to let someone go.
+  claim @now == old @now and @open == old @open
+  claim @handover == old @handover and @booked == old @booked
 
   if max(@open.controllers(), @committed().controllers()) > staff { return false }
   if @booked.any(change => change.grouping.controllers() > staff) { return false }
