@@ -37,7 +37,7 @@ fn preview(watch: Watch, proposal: Proposal, plan: Schedule) {
 // This is shown whatever else is on the screen, and no key dismisses it.
 pub fn unavoidable(watch: Watch, rows: Size) {
   overloads = overload.unavoidable(watch.forecast, watch.advised)
-  worst = overloads.max_by(each => each.excess)
+  worst = overload.worst_of(overloads)
     else return topic("Unavoidable", rows, "None this hour", styles.muted)
   peak = "{worst.block.title} +{worst.excess} at {minute_text(worst.minute)}"
   topic(

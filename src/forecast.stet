@@ -52,6 +52,11 @@ pub fn Forecast.grouping_excess(self, grouping: Grouping, minute: Minute) -> Int
 
 // The block that's furthest over its capacity, or else nearest to it.
 pub fn Forecast.fullest(self, grouping: Grouping, minute: Minute) -> Block {
+  claim grouping.blocks.has(result)
+  claim every block in grouping.blocks {
+    @count(block, minute) - block.capacity <= @count(result, minute) - result.capacity
+  }
+
   grouping.blocks.max_by(block => @count(block, minute) - block.capacity)
     else panic("a grouping has a block")
 }

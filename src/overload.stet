@@ -23,6 +23,27 @@ fn is_overloaded(hour: Forecast, grouping: Grouping, minute: Minute) -> Bool {
   grouping.blocks.any(block => hour.excess(block, minute) > 0)
 }
 
+// Whether so many controllers could work this minute with no overload.
+spec fn can_clear(hour: Forecast, controllers: Int, minute: Minute) -> Bool {
+  any grouping: Grouping {
+    grouping.blocks.size <= controllers and not is_over_capacity(hour, grouping, minute)
+  }
+}
+
+// What each reason tells the manager. Only one of them can be true of a minute.
+spec fn explains(why: Reason, hour: Forecast, plan: Schedule, minute: Minute) -> Bool {
+  has_time = minute >= (plan.handover?.at else plan.now) + handover_minutes
+  match why {
+    :too_soon => not has_time
+    :needs_staff(needed) => has_time
+      and needed > plan.staff
+      and can_clear(hour, needed, minute)
+      and not can_clear(hour, needed - 1, minute)
+    :too_busy => has_time and every grouping: Grouping { is_over_capacity(hour, grouping, minute) }
+    :least_bad => has_time and can_clear(hour, plan.staff, minute)
+  }
+}
+
 // How one minute of `plan` stands, given the advice for the same hour.
 pub fn verdict(hour: Forecast, plan: Schedule, advised: Schedule, minute: Minute) -> Verdict {
   // An overloaded minute is never called clear, whether or not anything can be done about it.
@@ -39,6 +60,16 @@ pub fn verdict(hour: Forecast, plan: Schedule, advised: Schedule, minute: Minute
     }
   }
 
+  // It's never called unavoidable if the advice clears it, and the reason that's given is true.
+  claim if result is :unavoidable(why) {
+    is_over_capacity(hour, advised.grouping_at(minute), minute)
+      and explains(why, hour, advised, minute)
+  }
+
+  claim if result is :avoidable {
+    not is_over_capacity(hour, advised.grouping_at(minute), minute)
+  }
+
   if not is_overloaded(hour, plan.grouping_at(minute), minute) { return :clear }
   if not is_overloaded(hour, advised.grouping_at(minute), minute) { return :avoidable }
   :unavoidable(reason(hour, advised, minute))
@@ -46,6 +77,8 @@ pub fn verdict(hour: Forecast, plan: Schedule, advised: Schedule, minute: Minute
 
 // Why the advice leaves this minute overloaded.
 pub fn reason(hour: Forecast, advised: Schedule, minute: Minute) -> Reason {
+  claim explains(result, hour, advised, minute)
+
   if minute < advised.earliest() { return :too_soon }
 
   smallest = Grouping.all.first_where(grouping => not is_overloaded(hour, grouping, minute))
@@ -60,6 +93,17 @@ pub fn reason(hour: Forecast, advised: Schedule, minute: Minute) -> Reason {
 // `block` is the minute's most overloaded, and has `excess` flights too many.
 pub data Overload { minute: Minute, block: Block, excess: Int, reason: Reason }
 
+// The overload is real, its figure and reason are right, and no block is worse in that minute.
+spec fn is_accurate(report: Overload, hour: Forecast, plan: Schedule) -> Bool {
+  Overload { minute, block, excess, reason: why } = report
+  worked = plan.grouping_at(minute).blocks
+  hour.start <= minute < hour.end()
+    and worked.has(block)
+    and 0 < excess == hour.count(block, minute) - block.capacity
+    and worked.all(other => hour.count(other, minute) - other.capacity <= excess)
+    and explains(why, hour, plan, minute)
+}
+
 // Each minute that's overloaded even if the advice is followed.
 pub fn unavoidable(hour: Forecast, advised: Schedule) -> List<Overload> {
   claim every minute in hour.start..hour.end() {
@@ -67,8 +111,15 @@ pub fn unavoidable(hour: Forecast, advised: Schedule) -> List<Overload> {
       == is_over_capacity(hour, advised.grouping_at(minute), minute)
   }
 
+  claim every report in result { is_accurate(report, hour, advised) }
+
+  // No minute is counted twice.
+  claim every i in 1..result.size { result[i - 1].minute < result[i].minute }
+
   var overloads = List<Overload>()
   for minute in hour.start..hour.end() {
+    invariant every report in overloads { is_accurate(report, hour, advised) }
+    invariant every i in 1..overloads.size { overloads[i - 1].minute < overloads[i].minute }
     invariant every each in overloads { each.minute < minute }
     invariant every done in hour.start..minute {
       overloads.any(each => each.minute == done)
@@ -81,4 +132,13 @@ pub fn unavoidable(hour: Forecast, advised: Schedule) -> List<Overload> {
   }
 
   overloads
+}
+
+pub fn worst_of(overloads: [Overload]) -> Overload? {
+  claim (result is none) == overloads.is_empty()
+  claim if result is some(worst) {
+    overloads.has(worst) and overloads.all(other => other.excess <= worst.excess)
+  }
+
+  overloads.max_by(each => each.excess)
 }

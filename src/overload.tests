@@ -41,3 +41,18 @@ test "a brief overload is left if regrouping for it would cause a longer one" {
   ]
   expect left_over(loads, 2) == [(22, :northwest, 4, :least_bad)]
 }
+
+test "an overload is too soon until the handover after the one that's under way" {
+  var plan = Schedule.new(-5, 3).with_change(5, :west_apart) else panic("three can work that")
+  for _ in 0..5 { plan.advance() }
+  hour = forecast_of([load(:west_high, 8, 14, 30), load(:west_low, 8, 14, 30)])
+  expect unavoidable(hour, recommend(hour, plan))
+    == [Overload { minute: 14, block: :west, excess: 2, reason: :too_soon }]
+}
+
+test "the worst block is the one furthest over its capacity, and of two minutes the earlier" {
+  plan = Schedule.new(0, 6).with_change(10, :all_split) else panic("six can work that")
+  hour = forecast_of([load(:west_high, 20, 20, 25), load(:south_low, 19, 22, 24)])
+  expect worst_of(unavoidable(hour, plan))
+    == Overload { minute: 22, block: :south_low, excess: 9, reason: :too_busy }
+}
