@@ -36,6 +36,13 @@ pub fn Forecast.count(self, block: Block, minute: Minute) -> Size {
   @counts[minute - @start][Int(block)]
 }
 
+// Every claim about an overload reads the forecast through `count`.
+pub proof fn count_matches_traffic(hour: Forecast, traffic: Traffic, block: Block, minute: Minute) {
+  require is_forecast_of(hour, traffic, hour.start), hour.start <= minute < hour.start + 60
+  claim hour.count(block, minute)
+    == traffic.flights.count(flight => is_present(flight.route, block, minute))
+}
+
 // How many flights the block has beyond its capacity.
 pub fn Forecast.excess(self, block: Block, minute: Minute) -> Int {
   max(@count(block, minute) - block.capacity, 0)

@@ -1,7 +1,7 @@
 // The flights that are known, and which of them are in a block in a given minute.
 import ./airspace { Block, Sector }
 import ./clock { Minute, Second, Span }
-import ./route { Route, is_inside }
+import ./route { Route, is_inside, is_outside_once_finished }
 
 // `stays` has a list for each sector.
 pub type Flight { pub readonly callsign: Text, pub readonly route: Route, stays: List<List<Span>> }
@@ -66,7 +66,38 @@ pub fn Traffic.cancel(edit self, callsign: Str) {
   @flights.retain(flight => flight.callsign != callsign)
 }
 
+spec fn is_gone(route: Route, now: Int) -> Bool {
+  every block: Block {
+    every minute: Minute {
+      if minute >= now { not is_present(route, block, minute) }
+    }
+  }
+}
+
+proof fn is_gone_once_finished(route: Route, now: Int) {
+  claim if route.span().end <= now * 60 { is_gone(route, now) }
+
+  prove every sector: Sector {
+    every time: Second {
+      if time >= route.span().end { not is_inside(route, sector.volume(), time) }
+    }
+  } by {
+    is_outside_once_finished(route, sector.volume(), time)
+  }
+}
+
 pub fn Traffic.forget_finished(edit self, now: Minute) {
+  claim @flights == (old @flights).filter(flight => flight.route.span().end > now * 60)
+
+  // No flight is dropped while it could still count, now or later.
+  claim every flight in old @flights { @flights.has(flight) or is_gone(flight.route, now) }
+
+  prove every flight in @flights {
+    if flight.route.span().end <= now * 60 { is_gone(flight.route, now) }
+  } by {
+    is_gone_once_finished(flight.route, now)
+  }
+
   start = Span.of_minute(now).start
   @flights.retain(flight => flight.route.span().end > start)
 }
