@@ -17,8 +17,53 @@ const cancellation_chance = 0.1
 
 const airlines: [Str] = ["ALB", "GUL", "HRN", "KES", "PFN", "SKU", "TRN", "WRN"]
 
+// Whether the flight has this route by its latest update, or if it has none, as it had `before`.
+spec fn is_announced(updates: [Update], before: Traffic, callsign: Text, route: Route) -> Bool {
+  latest = updates.last_where(update => update.callsign == callsign)
+    else return before.knows(callsign, route)
+  latest.route == route
+}
+
 // Applies this minute's updates to the traffic, and returns them.
 pub fn receive(edit traffic: Traffic, exercise: Exercise, now: Minute) -> List<Update> {
+  // Every update takes effect, and nothing else changes, except that finished flights go.
+  claim every callsign: Text {
+    every route: Route {
+      traffic.knows(callsign, route)
+        == (is_announced(result, old traffic, callsign, route) and route.span().end > now * 60)
+    }
+  }
+
+  updates = made_up_updates(traffic, exercise, now)
+  apply(edit traffic, updates)
+  traffic.forget_finished(now)
+  updates
+}
+
+fn apply(edit traffic: Traffic, updates: [Update]) {
+  claim every callsign: Text {
+    every route: Route {
+      traffic.knows(callsign, route) == is_announced(updates, old traffic, callsign, route)
+    }
+  }
+
+  for done, update in updates {
+    invariant every callsign: Text {
+      every route: Route {
+        traffic.knows(callsign, route)
+          == is_announced(updates[..done], old traffic, callsign, route)
+      }
+    }
+
+    if update.route is some(new_route) {
+      traffic.file(update.callsign, new_route)
+    } else {
+      traffic.cancel(update.callsign)
+    }
+  }
+}
+
+fn made_up_updates(traffic: Traffic, exercise: Exercise, now: Minute) -> List<Update> {
   var rng = random.stream(exercise, now), updates = List<Update>()
   for airway in Airway.all {
     if rng.chance(airway.flights_per_hour(exercise, now + filing_notice) / 60.0) {
@@ -30,15 +75,6 @@ pub fn receive(edit traffic: Traffic, exercise: Exercise, now: Minute) -> List<U
     if amendment(edit rng, flight, now) is some(update) { updates.push(update) }
   }
 
-  for update in updates {
-    if update.route is some(new_route) {
-      traffic.file(update.callsign, new_route)
-    } else {
-      traffic.cancel(update.callsign)
-    }
-  }
-
-  traffic.forget_finished(now)
   updates
 }
 

@@ -1,3 +1,6 @@
+import ./airspace { Point }
+import ./route { Fix }
+
 fn updates_of(exercise: Exercise, minutes: Int) -> List<Update> {
   var known = Traffic.new(), updates = List<Update>()
   for now in 0..minutes { updates.append(receive(edit known, exercise, now)) }
@@ -31,4 +34,53 @@ test "no update takes another flight's callsign, or changes where a flight has a
 
     expect known.flights.size < 300
   }
+}
+
+fn routes_of(known: Traffic) -> Map<Text, Route> {
+  Map.of(known.flights, flight => (flight.callsign, flight.route))
+}
+
+// The news that would be true of this change to a route, if there's any.
+fn news_of(before: Route, after: Route?) -> Text? {
+  amended = after else return "canceled"
+  (planned, points) = (before.fixes.map(fix => fix.point), amended.fixes.map(fix => fix.point))
+  delay = (amended.span().start - before.span().start) / 60
+  if delay > 0
+      and amended.fixes == before.fixes.map(fix => Fix { ..fix, time: fix.time + delay * 60 }) {
+    return "delayed {delay} min"
+  }
+
+  for i in 1..planned.size - 1 {
+    (earlier, later) = (planned[..i], planned[i + 1..])
+    if points == earlier + later { return "given a direct route" }
+    cleared = Point { ..planned[i], level: points[i].level }
+    if cleared != planned[i] and points == earlier + [cleared] + later {
+      return "cleared to FL{cleared.level}"
+    }
+  }
+
+  none
+}
+
+test "each update does to the traffic what its news says, and nothing else changes" {
+  exercise: Exercise = each(0, 1, 4_294_967_295)
+  var known = Traffic.new(), expected = Map<Text, Route>(), kinds = Set<Text>()
+  for now in 0..480 {
+    for update in receive(edit known, exercise, now) {
+      kinds.add(update.news.cut(' ').0)
+      if expected.swap_remove(update.callsign) is some(before) {
+        expect news_of(before, update.route) == update.news
+      } else {
+        expect update.route is some(filed)
+          and update.news.ends_with(" for {minute_text(filed.span().start / 60)}")
+      }
+
+      if update.route is some(announced) { expected[update.callsign] = announced }
+    }
+
+    expected.retain((_, flown) => flown.span().end > now * 60)
+    expect routes_of(known) == expected
+  }
+
+  expect kinds.keys().sorted() == ["canceled", "cleared", "delayed", "filed", "given"]
 }

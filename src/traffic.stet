@@ -51,10 +51,17 @@ pub type Traffic { pub readonly flights: List<Flight> }
 
 pub fn Traffic.new() -> Traffic { Traffic { flights: [] } }
 
+pub spec fn Traffic.knows(self, callsign: Text, route: Route) -> Bool {
+  @flights.any(flight => flight.callsign == callsign and flight.route == route)
+}
+
 // Adds a flight, or gives a new route to one that's already known.
 pub fn Traffic.file(edit self, callsign: Str, take route: Route) {
   claim @flights.any(flight => flight.callsign == callsign and flight.route == route)
   claim every flight in old @flights { flight.callsign == callsign or @flights.has(flight) }
+  claim every flight in @flights {
+    if flight.callsign == callsign { flight.route == route } else { (old @flights).has(flight) }
+  }
 
   @cancel(callsign)
   @flights.push(Flight.new(callsign, route))
