@@ -68,16 +68,83 @@ fn least_overload(hour: Forecast, staff: Int, minute: Int, current: Grouping, fr
   least
 }
 
-test "no plan has less overload than the recommended one" {
-  staff: Staff = each(1..=6)
-  var rng = random.stream(staff, each(0..12)), loads = List<Load>()
-  for _ in 0..16 {
-    from = rng.below(34)
-    loads.push(load(Sector.all[rng.below(6)], rng.between(3, 10), from, from + rng.between(1, 14)))
+fn random_forecast(edit rng: random.Rng, minutes: Size, load_count: Size) -> Forecast {
+  var loads = List<Load>()
+  for _ in 0..load_count {
+    (from, sector, flights) = (rng.below(minutes), Sector.all[rng.below(6)], rng.between(3, 10))
+    loads.push(load(sector, flights, from, min(from + rng.between(1, 14), 60)))
   }
 
+  forecast_of(loads, minutes)
+}
+
+test "no plan has less overload than the recommended one" {
+  staff: Staff = each(1..=6)
+  var rng = random.stream(staff, each(0..12))
+
   // This is long enough for three changes.
-  hour = forecast_of(loads, minutes: 34)
-  expect hour.total_excess(recommend(hour, Schedule.new(0, staff)))
-    == least_overload(hour, staff, 0, :combined, 10)
+  (hour, plan) = (random_forecast(edit rng, 34, 16), Schedule.new(0, staff))
+  least = least_overload(hour, staff, 0, :combined, 10)
+  expect hour.total_excess(recommend(hour, plan)) == least
+  expect least_overload_forward(hour, plan) == least
+}
+
+// The least overload again, quickly enough for a whole hour. Unlike the advice's search, this goes
+// forward a minute at a time. It keeps the best total for each grouping, and for each number of
+// minutes until that could be changed.
+fn least_overload_forward(hour: Forecast, plan: Schedule) -> Int {
+  var totals = Map.of_pairs([((plan.open, (plan.handover?.at else plan.now) + 10 - plan.now), 0)])
+  for ahead, counts in hour.counts {
+    var next_totals = Map<(Grouping, Int), Int>()
+    for (current, wait), total in totals {
+      var moves: List<(Grouping, Int)> = [(current, max(wait - 1, 0))]
+      if plan.handover is some(change) and change.at == plan.now + ahead {
+        moves[0].0 = change.grouping
+      }
+
+      for next in Grouping.all {
+        if wait == 0 and next.blocks.size <= plan.staff { moves.push((next, 9)) }
+      }
+
+      for move in moves {
+        reached = total + move.0.blocks.sum(block => max(counts[Int(block)] - block.capacity, 0))
+        next_totals[move] = min(reached, next_totals.get(move) else reached)
+      }
+    }
+
+    totals = next_totals
+  }
+
+  totals.values().min() else panic("there's always a plan")
+}
+
+// A schedule at minute 0, whose manager has been booking at random for half an hour.
+fn random_schedule(edit rng: random.Rng, staff: Staff) -> Schedule {
+  choices = airspace.groupings_for(staff)
+  var plan = Schedule.new(-30, staff)
+  while plan.now < 0 {
+    if rng.chance(0.2) {
+      plan = plan.changed(plan.now + rng.below(60), choices[rng.below(choices.size)])
+    }
+
+    plan.advance()
+  }
+
+  plan
+}
+
+test "the advice has the least overload in a whole hour, whatever is open, booked or under way" {
+  set_time_limit(120s)
+  staff: Staff = each(2..=6)
+  var rng = random.new(staff), plans = List<Schedule>()
+  for _ in 0..40 {
+    (hour, plan) = (random_forecast(edit rng, 60, 28), random_schedule(edit rng, staff))
+    expect hour.total_excess(recommend(hour, plan)) == least_overload_forward(hour, plan)
+    plans.push(plan)
+  }
+
+  expect plans.any(plan => plan.open != :combined and plan.handover is none)
+  expect plans.any(
+    plan => plan.open != :combined and plan.handover is not none and plan.booked.size > 1
+  )
 }
