@@ -30,8 +30,13 @@ fn minute_cost(hour: Forecast, grouping: Grouping, minute: Minute) -> Cost {
 }
 
 fn plan_cost(hour: Forecast, plan: Schedule) -> Cost {
+  claim result.excess == hour.flight_minutes_over(plan)
+
   var cost = Cost { effort: handover_effort * plan.booked.size }
   for minute in hour.start..hour.end() {
+    invariant cost.excess
+      == range_list(hour.start, minute).sum(done => hour.flights_over(plan.worked_at(done), done))
+
     cost = cost.plus(minute_cost(hour, plan.grouping_at(minute), minute))
   }
 
@@ -122,6 +127,9 @@ pub fn recommend(hour: Forecast, plan: Schedule) -> Schedule {
   claim every minute: Minute { result.grouping_at(minute).blocks.size <= plan.staff }
   claim every change in result.booked { change.at - plan.now >= handover_minutes }
   claim gives_notice(result, plan)
+
+  // Following it never makes the hour worse.
+  claim hour.flight_minutes_over(result) <= hour.flight_minutes_over(plan)
 
   best = plan.rebooked(best_changes(hour, plan.staff, plan.earliest(), plan.committed()))
   is_worth_it = plan_cost(hour, best).plus(Cost { effort: handover_effort }) < plan_cost(hour, plan)

@@ -53,7 +53,21 @@ pub fn Forecast.is_busy(self, block: Block, minute: Minute) -> Bool {
   @count(block, minute) >= block.capacity - 1
 }
 
+// The flights beyond capacity in all of a grouping's blocks. There are none outside the hour.
+pub spec fn Forecast.flights_over(self, grouping: Grouping, minute: Int) -> Int {
+  opaque
+  counts = @counts.get(minute - @start) else return 0
+  grouping.blocks.sum(block => max((counts.get(Int(block)) else 0) - block.capacity, 0))
+}
+
+pub spec fn Forecast.flight_minutes_over(self, plan: Schedule) -> Int {
+  range_list(@start, @start + @counts.size)
+    .sum(minute => @flights_over(plan.worked_at(minute), minute))
+}
+
 pub fn Forecast.grouping_excess(self, grouping: Grouping, minute: Minute) -> Int {
+  claim result == @flights_over(grouping, minute)
+
   grouping.blocks.sum(block => @excess(block, minute))
 }
 
@@ -70,7 +84,15 @@ pub fn Forecast.fullest(self, grouping: Grouping, minute: Minute) -> Block {
 
 // A plan's overload over the whole hour, in flight-minutes beyond capacity.
 pub fn Forecast.total_excess(self, plan: Schedule) -> Int {
+  claim result == @flight_minutes_over(plan)
+
   var total = 0
-  for minute in @start..@end() { total += @grouping_excess(plan.grouping_at(minute), minute) }
+  for minute in @start..@end() {
+    invariant total
+      == range_list(@start, minute).sum(done => @flights_over(plan.worked_at(done), done))
+
+    total += @grouping_excess(plan.grouping_at(minute), minute)
+  }
+
   total
 }

@@ -45,7 +45,20 @@ pub fn Schedule.earliest(self) -> Minute { (@handover?.at else @now) + handover_
 // The grouping that will be worked if nothing that's booked goes ahead.
 pub fn Schedule.committed(self) -> Grouping { @handover?.grouping else @open }
 
+// What's worked at `minute`, if `changes` follow `first`.
+pub spec fn worked_at(changes: [Change], first: Grouping, minute: Int) -> Grouping {
+  changes.last_where(change => change.at <= minute)?.grouping else first
+}
+
+// `grouping_at`, for claims that add up over minutes and so can't call code.
+pub spec fn Schedule.worked_at(self, minute: Int) -> Grouping {
+  if @handover is some(change) and minute < change.at { return @open }
+  worked_at(@booked, @committed(), minute)
+}
+
 pub fn Schedule.grouping_at(self, minute: Minute) -> Grouping {
+  claim result == @worked_at(minute)
+
   // No minute needs more controllers than are available.
   claim result.controllers() <= @staff
   claim if minute <= @now { result == @open }
@@ -121,12 +134,29 @@ pub fn Schedule.with_change(self, from: Minute, grouping: Grouping) -> Schedule?
   var changes = @booked.filter(change => change.at + handover_minutes <= at)
   changes.push(Change { at, grouping })
   changes.append(@booked.filter(change => change.at >= at + handover_minutes))
-  @rebooked(changes).without_idle_changes()
-}
 
-// What's worked at `minute`, if `changes` follow `first`.
-pub spec fn worked_at(changes: [Change], first: Grouping, minute: Int) -> Grouping {
-  changes.last_where(change => change.at <= minute)?.grouping else first
+  // The search is long unless it takes the minutes before, during and after the change in turn.
+  spec first = @committed()
+  prove every minute: Minute {
+    if minute < at {
+      worked_at(changes, first, minute)
+        == worked_at(@booked, first, min(minute, at - handover_minutes))
+    }
+  }
+
+  prove every minute: Minute {
+    if minute >= at and not @booked.any(later => at + handover_minutes <= later.at <= minute) {
+      worked_at(changes, first, minute) == grouping
+    }
+  }
+
+  prove every minute: Minute {
+    if @booked.any(later => at + handover_minutes <= later.at <= minute) {
+      worked_at(changes, first, minute) == worked_at(@booked, first, minute)
+    }
+  }
+
+  @rebooked(changes).without_idle_changes()
 }
 
 // A change to the grouping that's already being worked would only get in the way of real ones.
