@@ -1,9 +1,13 @@
 // Recommends groupings for the coming hour. The search works back from the hour's end, so it weighs
 // every sequence of changes that the staff and the handover time allow.
+part proofs/advice
+
 import ./airspace { Grouping }
 import ./clock { Minute }
 import ./forecast { Forecast }
-import ./schedule { Change, Schedule, Staff, gives_notice, handover_minutes, is_workable }
+import ./schedule {
+  Change, Schedule, Staff, gives_notice, handover_minutes, is_workable, starts_like, worked_at,
+}
 
 // Overload is compared first, so no saving of effort can make up for it. `excess` is in
 // flight-minutes, and `effort` in controller-minutes.
@@ -55,10 +59,21 @@ fn move_cost(
   current: Grouping,
   next: Grouping,
 ) -> Cost {
+  spec free = minute + if next == current { 1 } else { handover_minutes }
+  claim if free < end_of(hour) { remaining.has((free, next)) }
+  claim result.excess
+    == steady_over(hour, next, minute, free)
+      + if free < end_of(hour) { remaining[(free, next)].excess } else { 0 }
+
   // A new grouping is worked for at least as long as the handover to another would take.
   until = minute + if next == current { 1 } else { handover_minutes }
   var cost = Cost { effort: if next == current { 0 } else { handover_effort } }
-  for worked in minute..min(until, hour.end()) { cost = cost.plus(minute_cost(hour, next, worked)) }
+  for worked in minute..min(until, hour.end()) {
+    invariant cost.excess == steady_over(hour, next, minute, worked)
+
+    cost = cost.plus(minute_cost(hour, next, worked))
+  }
+
   if until < hour.end() { cost.plus(remaining[(until, next)]) } else { cost }
 }
 
@@ -69,22 +84,41 @@ fn best_move(
   minute: Minute,
   current: Grouping,
 ) -> Grouping {
+  proved require is_exact(remaining, hour, staff) and minute < end_of(hour)
+
   claim result == current or result.controllers() <= staff
+  claim least_over_by(hour, staff, minute, current, result)
+    == least_over(hour, staff, minute, current)
 
   var best = current, least = move_cost(hour, remaining, minute, current, current)
-  for next in Grouping.all {
+  for tried, next in Grouping.all {
+    invariant best == current or best.controllers() <= staff
+    invariant least.excess == least_over_by(hour, staff, minute, current, best)
+    invariant least.excess <= least_over_by(hour, staff, minute, current, current)
+    invariant every other in Grouping.all[..tried] {
+      other.controllers() > staff
+        or least.excess <= least_over_by(hour, staff, minute, current, other)
+    }
+
     if next.controllers() > staff { continue }
     cost = move_cost(hour, remaining, minute, current, next)
     if cost < least { (best, least) = (next, cost) }
   }
 
+  proof least_is_by_best_move(hour, staff, minute, current)
   best
 }
 
 fn remaining_costs(hour: Forecast, staff: Staff, earliest: Minute) -> Remaining {
+  claim is_exact(result, hour, staff)
+
   var remaining: Remaining = Map()
   for minute in reverse earliest..hour.end() {
+    invariant is_exact(remaining, hour, staff)
+
     for current in airspace.groupings_for(staff) {
+      invariant is_exact(remaining, hour, staff)
+
       next = best_move(hour, remaining, staff, minute, current)
       remaining[(minute, current)] = move_cost(hour, remaining, minute, current, next)
     }
@@ -100,13 +134,20 @@ fn best_changes(
   committed: Grouping,
 ) -> List<Change> {
   claim is_workable(result, staff, earliest)
+  claim planned_over(hour, result, committed, earliest, end_of(hour))
+    == least_over(hour, staff, earliest, committed)
 
   remaining = remaining_costs(hour, staff, earliest)
   var changes = List<Change>(), minute = earliest, current = committed
   while minute < hour.end() {
     invariant minute >= earliest and is_workable(changes, staff, earliest)
     invariant every change in changes { change.at + handover_minutes <= minute }
+    invariant current == (changes.last()?.grouping else committed)
+    invariant planned_over(hour, changes, committed, earliest, minute)
+        + least_over(hour, staff, minute, current)
+      == least_over(hour, staff, earliest, committed)
 
+    spec (earlier, from) = (changes, minute)
     next = best_move(hour, remaining, staff, minute, current)
     if next == current {
       minute += 1
@@ -115,6 +156,8 @@ fn best_changes(
       current = next
       minute += handover_minutes
     }
+
+    proof adds_move(hour, earlier, changes, committed, earliest, from, minute, next)
   }
 
   changes
@@ -123,6 +166,8 @@ fn best_changes(
 // The schedule with the least overload. That's `plan` itself if it has no more overload and hardly
 // more effort, so the manager isn't asked to rebook for every small update.
 pub fn recommend(hour: Forecast, plan: Schedule) -> Schedule {
+  require hour.start == plan.now
+
   // It never needs more controllers than are available, or less notice than a handover takes.
   claim every minute: Minute { result.grouping_at(minute).blocks.size <= plan.staff }
   claim every change in result.booked { change.at - plan.now >= handover_minutes }
@@ -131,7 +176,22 @@ pub fn recommend(hour: Forecast, plan: Schedule) -> Schedule {
   // Following it never makes the hour worse.
   claim hour.flight_minutes_over(result) <= hour.flight_minutes_over(plan)
 
+  // Nor would anything else that could be booked do better, so what it leaves is unavoidable.
+  claim every other: Schedule {
+    if starts_like(other, plan) {
+      hour.flight_minutes_over(result) <= hour.flight_minutes_over(other)
+    }
+  }
+
   best = plan.rebooked(best_changes(hour, plan.staff, plan.earliest(), plan.committed()))
+  prove every other: Schedule {
+    if starts_like(other, plan) {
+      hour.flight_minutes_over(best) <= hour.flight_minutes_over(other)
+    }
+  } by {
+    is_unbeaten(hour, best, other, plan.earliest())
+  }
+
   is_worth_it = plan_cost(hour, best).plus(Cost { effort: handover_effort }) < plan_cost(hour, plan)
   if is_worth_it { best } else { plan }
 }

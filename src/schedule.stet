@@ -91,6 +91,14 @@ pub spec fn gives_notice(after: Schedule, before: Schedule) -> Bool {
     }
 }
 
+// The two differ only in what's booked, so the manager is free to choose either.
+pub spec fn starts_like(other: Schedule, plan: Schedule) -> Bool {
+  other.now == plan.now
+    and other.staff == plan.staff
+    and other.open == plan.open
+    and other.handover == plan.handover
+}
+
 // This schedule, with `changes` in place of all that's booked.
 pub fn Schedule.rebooked(self, take changes: List<Change>) -> Schedule {
   proved require is_workable(changes, @staff, (@handover?.at else @now) + handover_minutes)
