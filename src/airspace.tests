@@ -9,6 +9,19 @@ test "a point on a border belongs to the sector that's east, north or above" {
   expect sectors_at(240, 80, 245).is_empty()
 }
 
+test "each combined block has the sectors that its name says" {
+  (block, codes) = each(
+    (Block.whole, "WH WL NH NL SH SL"),
+    (Block.northwest, "WH WL NH NL"),
+    (Block.east, "NH NL SH SL"),
+    (Block.west, "WH WL"),
+    (Block.north, "NH NL"),
+    (Block.south, "SH SL"),
+  )
+  expect Sector.all.filter(sector => block.has(sector)).map(sector => sector.code).join(" ")
+    == codes
+}
+
 test "a grouping is named after its blocks, and needs a controller for each" {
   expect Grouping.west_layers_apart.title() == "WH/WL/EAST"
   expect Grouping.west_layers_apart.controllers() == 3

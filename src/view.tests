@@ -280,6 +280,10 @@ test "scheduling the advice clears the avoidable marks, and leaves the others" {
   expect after.contains("Unavoidable 5 min. Worst WL +2 at 06:48: no grouping clears it")
 }
 
+fn flight_rows(screen: Str) -> List<Str> {
+  screen.lines().filter_map(line => line.split_text("│").get(1)).filter(row => row.contains(" FL"))
+}
+
 test "f lists each flight behind a peak once, even one that's crossing an internal border" {
   var desk = Desk(size: (80, 70))
   screen = desk.press("pf")
@@ -287,11 +291,27 @@ test "f lists each flight behind a peak once, even one that's crossing an intern
   expect desk.app.watch.forecast.counts.all(counts => counts[0] <= count)
   expect screen.contains("{count} flights in ALL")
 
-  rows = screen.lines()
-    .filter_map(line => line.split_text("│").get(1))
-    .filter(row => row.contains(" FL"))
+  rows = flight_rows(screen)
   expect rows.size == count and Set.of(rows.map(row => "{row.trim()[..7]}")).size == count
   expect rows.any(row => row.contains("→"))
+}
+
+test "the flights listed behind each peak are those counted in it, in split blocks too" {
+  var desk = Desk(each(1, 2, 3), size: (80, 70))
+  _ = desk.press(each("f", "af", "a\rnnnnnnnnnnnnnnnf"))
+  for _ in 0..8 {
+    screen = desk.press("p")
+    (block, minute) = (desk.app.block(), desk.app.cursor)
+    counted = desk.app.watch.traffic.flights_in(block, minute).map(flight => flight.callsign)
+    expect flight_rows(screen).map(row => "{row[..7]}") == counted.sorted()
+    expect screen.contains("{block.title} has {counted.size} flights")
+  }
+}
+
+test "the arrows choose whose route is shown" {
+  var desk = Desk()
+  expect desk.press("f").contains("HRN5242 through the sectors")
+  expect desk.press(down).contains("HRN6902 through the sectors")
 }
 
 test "the list follows a previewed block, and Esc goes back one step at a time" {

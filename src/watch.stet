@@ -51,6 +51,14 @@ fn latest(updates: [Update]) -> List<Update> { updates.last_items(kept_updates) 
 pub fn Watch.now(self) -> Minute { @schedule.now }
 
 pub fn Watch.advance(edit self) {
+  // However the traffic and the advice change, nothing is scheduled unless the manager books it.
+  claim @now() == (old self).now() + 1
+  claim every minute: Minute {
+    if minute >= @now() {
+      @schedule.grouping_at(minute) == (old @schedule).grouping_at(minute)
+    }
+  }
+
   @schedule.advance()
   @updates = latest(@updates + feed.receive(edit @traffic, @exercise, @schedule.now))
   @forecast = Forecast.of(@traffic, @schedule.now)

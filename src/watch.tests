@@ -49,3 +49,20 @@ test "the forecast agrees with following every flight second by second" {
     }
   }
 }
+
+test "a watch has all of the feed's flights, whatever the manager does" {
+  var shift = Watch.new(2, 4), known = Traffic.new()
+  for minute in 230..=360 { _ = feed.receive(edit known, 2, minute) }
+  for minute in 361..420 {
+    _ = shift.book(:advice)
+    shift.advance()
+    _ = feed.receive(edit known, 2, minute)
+    expect shift.traffic == known
+  }
+}
+
+test "a change that lacks its controllers isn't booked" {
+  var shift = Watch.new(1, 2)
+  expect not shift.book(:change(Change { at: 380, grouping: :areas }))
+  expect shift.schedule == Schedule.new(360, 2)
+}
