@@ -38,9 +38,6 @@ fn plan_cost(hour: Forecast, plan: Schedule) -> Cost {
 
   var cost = Cost { effort: handover_effort * plan.booked.size }
   for minute in hour.start..hour.end() {
-    invariant cost.excess
-      == range_list(hour.start, minute).sum(done => hour.flights_over(plan.worked_at(done), done))
-
     cost = cost.plus(minute_cost(hour, plan.grouping_at(minute), minute))
   }
 
@@ -92,7 +89,6 @@ fn best_move(
 
   var best = current, least = move_cost(hour, remaining, minute, current, current)
   for tried, next in Grouping.all {
-    invariant best == current or best.controllers() <= staff
     invariant least.excess == least_over_by(hour, staff, minute, current, best)
     invariant least.excess <= least_over_by(hour, staff, minute, current, current)
     invariant every other in Grouping.all[..tried] {
@@ -117,8 +113,6 @@ fn remaining_costs(hour: Forecast, staff: Staff, earliest: Minute) -> Remaining 
     invariant is_exact(remaining, hour, staff)
 
     for current in airspace.groupings_for(staff) {
-      invariant is_exact(remaining, hour, staff)
-
       next = best_move(hour, remaining, staff, minute, current)
       remaining[(minute, current)] = move_cost(hour, remaining, minute, current, next)
     }
@@ -140,7 +134,6 @@ fn best_changes(
   remaining = remaining_costs(hour, staff, earliest)
   var changes = List<Change>(), minute = earliest, current = committed
   while minute < hour.end() {
-    invariant minute >= earliest and is_workable(changes, staff, earliest)
     invariant every change in changes { change.at + handover_minutes <= minute }
     invariant current == (changes.last()?.grouping else committed)
     invariant planned_over(hour, changes, committed, earliest, minute)

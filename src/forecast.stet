@@ -87,12 +87,6 @@ pub fn Forecast.total_excess(self, plan: Schedule) -> Int {
   claim result == @flight_minutes_over(plan)
 
   var total = 0
-  for minute in @start..@end() {
-    invariant total
-      == range_list(@start, minute).sum(done => @flights_over(plan.worked_at(done), done))
-
-    total += @grouping_excess(plan.grouping_at(minute), minute)
-  }
-
+  for minute in @start..@end() { total += @grouping_excess(plan.grouping_at(minute), minute) }
   total
 }

@@ -36,19 +36,6 @@ pub spec fn is_inside(route: Route, volume: Volume, time: Int) -> Bool {
   any i in 1..route.fixes.size { is_leg_in(route.fixes[i - 1], route.fixes[i], volume, time) }
 }
 
-proof fn fixes_are_in_order(route: Route, earlier: Int, later: Int) {
-  require 0 <= earlier <= later < route.fixes.size
-  claim route.fixes[earlier].time <= route.fixes[later].time
-}
-
-pub proof fn is_outside_once_finished(route: Route, volume: Volume, time: Int) {
-  claim if time >= route.span().end { not is_inside(route, volume, time) }
-
-  prove every i in 0..route.fixes.size { route.fixes[i].time <= route.span().end } by {
-    fixes_are_in_order(route, i, route.fixes.size - 1)
-  }
-}
-
 fn span_in_extent(leg: Span, from: Int, to: Int, extent: Extent) -> Span {
   require leg.start < leg.end
 

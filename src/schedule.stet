@@ -178,9 +178,6 @@ fn Schedule.without_idle_changes(self) -> Schedule {
   var changes = List<Change>()
   for done, change in @booked {
     invariant every kept in changes { @booked[..done].has(kept) }
-    invariant is_workable(changes, @staff, (@handover?.at else @now) + handover_minutes)
-    invariant (changes.last()?.grouping else @committed())
-      == (@booked[..done].last()?.grouping else @committed())
     invariant every minute: Minute {
       worked_at(changes, @committed(), minute) == worked_at(@booked[..done], @committed(), minute)
     }

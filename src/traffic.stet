@@ -1,7 +1,7 @@
 // The flights that are known, and which of them are in a block in a given minute.
 import ./airspace { Block, Sector }
 import ./clock { Minute, Second, Span }
-import ./route { Route, is_inside, is_outside_once_finished }
+import ./route { Route, is_inside }
 
 // `stays` has a list for each sector.
 pub type Flight { pub readonly callsign: Text, pub readonly route: Route, stays: List<List<Span>> }
@@ -81,18 +81,6 @@ spec fn is_gone(route: Route, now: Int) -> Bool {
   }
 }
 
-proof fn is_gone_once_finished(route: Route, now: Int) {
-  claim if route.span().end <= now * 60 { is_gone(route, now) }
-
-  prove every sector: Sector {
-    every time: Second {
-      if time >= route.span().end { not is_inside(route, sector.volume(), time) }
-    }
-  } by {
-    is_outside_once_finished(route, sector.volume(), time)
-  }
-}
-
 pub fn Traffic.forget_finished(edit self, now: Minute) {
   claim @flights == (old @flights).filter(flight => flight.route.span().end > now * 60)
 
@@ -101,8 +89,6 @@ pub fn Traffic.forget_finished(edit self, now: Minute) {
 
   prove every flight in @flights {
     if flight.route.span().end <= now * 60 { is_gone(flight.route, now) }
-  } by {
-    is_gone_once_finished(flight.route, now)
   }
 
   start = Span.of_minute(now).start

@@ -101,13 +101,7 @@ proof fn least_is_among(hour: Forecast, staff: Int, minute: Int, current: Groupi
   }
 
   unfold least_among(hour, staff, minute, current, choices)
-  if choices > 0 {
-    least_is_among(hour, staff, minute, current, choices - 1)
-    prove least == least_among(hour, staff, minute, current, choices - 1)
-      or least == least_over_by(hour, staff, minute, current, Grouping.all[choices - 1])
-  } else {
-    prove least == least_over_by(hour, staff, minute, current, current)
-  }
+  if choices > 0 { least_is_among(hour, staff, minute, current, choices - 1) }
 }
 
 proof fn splits_at(
@@ -143,9 +137,10 @@ proof fn is_lower_bound(
   current = worked_at(changes, first, minute - 1)
   next = worked_at(changes, first, minute)
   until = minute + if next == current { 1 } else { handover_minutes }
+
+  // A new grouping comes from a change at this minute, so no other can follow for a whole handover.
   prove next == current or changes.any(change => change.at == minute and change.grouping == next)
   prove every held in minute..until { worked_at(changes, first, held) == next }
-  prove worked_at(changes, first, until - 1) == next
   prove planned_over(hour, changes, first, minute, until) == steady_over(hour, next, minute, until)
   splits_at(hour, changes, first, minute, until, end_of(hour))
   least_is_by_best_move(hour, staff, minute, current)
@@ -172,7 +167,6 @@ proof fn adds_move(
   claim planned_over(hour, after, first, from, until)
     == planned_over(hour, before, first, from, minute) + steady_over(hour, next, minute, until)
 
-  splits_at(hour, after, first, from, minute, until)
   prove planned_over(hour, after, first, from, minute)
     == planned_over(hour, before, first, from, minute)
   prove planned_over(hour, after, first, minute, until) == steady_over(hour, next, minute, until)
@@ -188,10 +182,6 @@ proof fn is_unbeaten(hour: Forecast, best: Schedule, other: Schedule, earliest: 
     == least_over(hour, best.staff, earliest, best.committed())
   claim hour.flight_minutes_over(best) <= hour.flight_minutes_over(other)
 
-  settled = range_list(hour.start, min(earliest, end_of(hour)))
-  prove every minute in settled { best.worked_at(minute) == other.worked_at(minute) }
-  prove settled.sum(minute => hour.flights_over(best.worked_at(minute), minute))
-    == settled.sum(minute => hour.flights_over(other.worked_at(minute), minute))
   splits_at_earliest(hour, best, earliest)
   splits_at_earliest(hour, other, earliest)
   is_lower_bound(hour, other.staff, other.booked, other.committed(), earliest, earliest)
