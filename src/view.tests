@@ -82,7 +82,11 @@ test "a screen of any size can be drawn" {
     for rows in [0, 1, 10, 23, 24, 25, 120] {
       desk.session.resize((columns, rows))
       screen = desk.screen()
-      if columns >= 80 and rows >= 24 { expect screen.contains("▶ALL") }
+      if columns >= 80 and rows >= 24 {
+        expect screen.contains("▶ALL") and screen.lines()[rows - 1].ends_with("? help  q quit")
+      }
+
+      if columns >= 17 and rows >= 1 { expect line_of(screen, "Unavoidable")[13] == '5' }
     }
   }
 }
