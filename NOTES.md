@@ -4,6 +4,7 @@
 - The spec gives no airspace, capacities or handover time. They are made up: six sectors, thirteen permitted groupings, and ten minutes for a handover. Should a trainer be able to load their own?
 - "The staff available" is read as one number, which holds for the whole hour until the manager changes it. Is a roster with breaks wanted?
 - "Occupancy" is read as the flights that are in a block at any time during a minute, and it's the only measure of workload.
+- A combined block has a higher capacity than its parts, so combining can clear an overload: 13 flights in SL are too many, but not for SOUTH if SH is empty. Should a sector's own capacity still apply while it's combined?
 
 ## Rules that must always hold
 1. A flight counts in a sector just when its route is inside it, whether it came in from the side, by climbing or by descending.
@@ -20,6 +21,8 @@
 - The advice has the fewest flight-minutes over capacity in the hour. After that it prefers fewer controllers, fewer nearly full blocks and fewer handovers.
 - What's already scheduled stays the advice while it has no more overload than the best plan, and hardly more effort.
 - An overload is unavoidable if it remains under the advice. That includes one which could be cleared only by causing at least as much at another time.
+- The Unavoidable line is about the advice, and the marks are about the plan that's drawn. So a minute that the line counts has no X if that plan clears it, at the cost of another.
+- The reason for an overload is about the whole airspace in that minute, and not just the selected block.
 - Only one handover runs at a time, so changes are at least ten minutes apart. Once a handover has begun, its change can't be canceled.
 - Scheduling a grouping replaces any scheduled change that's less than ten minutes from it. Scheduling the advice replaces them all. A preview says which would go.
 - Nothing is scheduled unless the manager presses Enter.

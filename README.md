@@ -54,18 +54,28 @@ West, North and South each have a high and a low sector. A band is one controlle
 | `?`, `q` | Show help, or quit |
 
 ## What's proved
-These are about calls that return. Overflow and indexes are checked at run time.
+These are about calls that return.
 - A flight is in a sector in just those whole seconds when its route is inside it, by position and by level. The sectors have no gap or overlap.
 - A block's count for a minute is the number of known flights that are in any of its sectors in that minute, each counted once. The same flights are picked for its list. The forecast and the advice always match the known traffic.
 - Every permitted grouping gives each sector to exactly one controller.
 - No recommendation, preview or schedule needs more controllers than are available. Recommending, scheduling or canceling never alters what's worked before a handover could finish, and handovers never overlap.
-- An overloaded minute is never judged clear. It's judged unavoidable if it's less than a handover away, or if no grouping for the staff clears it. Every minute that the advice leaves overloaded is among those reported as unavoidable.
+- Every filing, amendment and cancellation that the feed announces is applied to the traffic. Nothing else changes it, except that a flight is forgotten once it can no longer count.
+- A scheduled grouping is worked from the minute that was asked for, or from the earliest that a handover allows. It displaces just the changes that are less than a handover from it, and any that would then change nothing. Canceling removes only the last change. Neither the clock nor a change of staff alters what's scheduled.
+- Nothing that could be scheduled has fewer flight-minutes over capacity than the advice, whatever is open, booked or being handed over. That includes the present schedule. This is about the hour as it's forecast, and not about later updates or the hour after.
+- An overloaded minute is never judged clear. It's judged unavoidable just when the advice leaves it overloaded too, which is always so if it's less than a handover away, or if no grouping for the staff clears it.
+- The minutes that are reported as unavoidable are just those that the advice leaves overloaded, each once. Each has a true reason, with the fewest controllers that it would take if staff is what's lacking, and names the block that's furthest over capacity, and by how much. None is worse than the one that's picked as the worst.
+
+The proofs stop at these values. Turning them into words and marks on the screen is only tested. They also take the made-up sectors, blocks, capacities and handover time as given.
 
 ## What's only tested
-- That no plan has less overload than the advice. It's compared with trying every plan, on forecasts of 34 minutes.
-- The reason that's given for an overload, the peaks, and the place and manner of each entry and exit.
-- The made-up flights, and applying their updates.
-- The keys, and all that's drawn, including that the overload marks stay on every page.
+- That the Overload row and the Unavoidable line show those values. They're compared with a plain model on every page, through a rush in six exercises, after random keys, and on terminals down to 27 by 12 and 77 by 2.
+- The advice's choice among plans with equal overload, and the words that describe it.
+- The peaks, the list of flights as it's drawn, and the place and manner of each entry and exit.
+- The made-up flights, and that an update's news describes its new route and leaves the past alone.
+- The keys, all else that's drawn, and that a whole day runs without a panic.
+
+## What's checked at run time
+Overflow, indexes, that a route's fixes are in order of time, and that the advice is given a forecast for the present minute.
 
 ## The code
 | In src/ | What it has |
@@ -74,5 +84,6 @@ These are about calls that return. Overflow and indexes are checked at run time.
 | airways, feed | The made-up flights and their updates |
 | route, traffic, forecast | Entries and exits, and the counts that follow from them |
 | schedule, advice, overload, peaks | The rules on staff and notice, the recommendation, and what it leaves |
+| proofs/advice | Why no plan has less overload than the advice |
 | watch, app | The state of an exercise, and of the display |
 | main, view, chart, briefing, flight_list, help, styles | The terminal, the keys and the drawing |
