@@ -60,7 +60,7 @@ These are about calls that return.
 - Every permitted grouping gives each sector to exactly one controller.
 - No recommendation, preview or schedule needs more controllers than are available. Recommending, scheduling or canceling never alters what's worked before a handover could finish, and handovers never overlap.
 - Every filing, amendment and cancellation that the feed announces is applied to the traffic. Nothing else changes it, except that a flight is forgotten once it can no longer count.
-- A scheduled grouping is worked from the minute that was asked for, or from the earliest that a handover allows. It displaces just the changes that are less than a handover from it, and any that would then change nothing. Canceling removes only the last change. Neither the clock nor a change of staff alters what's scheduled.
+- A scheduled grouping is worked from the minute that was asked for, or from the earliest that a handover allows. It displaces the changes that are less than a handover from it, and the others keep their effect. Canceling removes only the last change. Neither the clock nor a change of staff alters what's scheduled.
 - Nothing that could be scheduled has fewer flight-minutes over capacity than the advice, whatever is open, booked or being handed over. That includes the present schedule. This is about the hour as it's forecast, and not about later updates or the hour after.
 - An overloaded minute is never judged clear. It's judged unavoidable just when the advice leaves it overloaded too, which is always so if it's less than a handover away, or if no grouping for the staff clears it.
 - The minutes that are reported as unavoidable are just those that the advice leaves overloaded, each once. Each has a true reason, with the fewest controllers that it would take if staff is what's lacking, and names the block that's furthest over capacity, and by how much. None is worse than the one that's picked as the worst.
@@ -70,6 +70,7 @@ The proofs stop at these values. Turning them into words and marks on the screen
 ## What's only tested
 - That the Overload row and the Unavoidable line show those values. They're compared with a plain model on every page, through a rush in six exercises, after random keys, and on terminals down to 27 by 12 and 77 by 2.
 - The advice's choice among plans with equal overload, and the words that describe it.
+- That a change which would change nothing is dropped from the schedule.
 - The peaks, the list of flights as it's drawn, and the place and manner of each entry and exit.
 - The made-up flights, and that an update's news describes its new route and leaves the past alone.
 - The keys, all else that's drawn, and that a whole day runs without a panic.
