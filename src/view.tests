@@ -391,3 +391,11 @@ test "the header has room for the largest exercise number" {
   var desk = Desk(4_294_967_295)
   expect desk.screen().contains("#4294967295  ") and desk.screen().contains("Handover 10 min")
 }
+
+test "a sector's overload stays visible while it's combined" {
+  var desk = Desk(31)
+  shown = overload_lines(desk.press("a\r"))
+  expect desk.app.watch.traffic.occupancy(:south_low, 401) == 11
+  expect desk.app.plan().grouping_at(401).blocks.has(:south)
+  expect shown.marks.char_list()[41] == 'X' and shown.summary.starts_with("2 min.")
+}
