@@ -65,6 +65,13 @@ pub table Block | title: Str  | first: Sector | last: Sector | capacity: Int {
 
 pub fn Block.has(self, sector: Sector) -> Bool { Int(@first) <= Int(sector) <= Int(@last) }
 
+// Whether it has all of the other's sectors. A block contains itself.
+pub fn Block.contains(self, other: Block) -> Bool {
+  claim result == every sector: Sector { @has(sector) or not other.has(sector) }
+
+  @has(other.first) and @has(other.last)
+}
+
 pub fn Block.overlaps(self, other: Block) -> Bool { @has(other.first) or other.has(@first) }
 
 // The permitted groupings, from the fewest controllers to the most.

@@ -49,6 +49,14 @@ pub fn verdict(hour: Forecast, plan: Schedule, advised: Schedule, minute: Minute
   // An overloaded minute is never called clear, whether or not anything can be done about it.
   claim (result is :clear) == not is_over_capacity(hour, plan.grouping_at(minute), minute)
 
+  // Giving an overloaded controller more airspace never hides the overload.
+  claim every inner: Block {
+    if hour.count(inner, minute) > inner.capacity
+        and plan.grouping_at(minute).blocks.any(block => block.contains(inner)) {
+      result is not :clear
+    }
+  }
+
   // It's called unavoidable if there's no time to regroup, or no grouping for the staff clears it.
   claim if gives_notice(advised, plan) and minute < plan.now + handover_minutes {
     result is not :avoidable
@@ -109,6 +117,15 @@ pub fn unavoidable(hour: Forecast, advised: Schedule) -> List<Overload> {
   claim every minute in hour.start..hour.end() {
     result.any(each => each.minute == minute)
       == is_over_capacity(hour, advised.grouping_at(minute), minute)
+  }
+
+  // A single sector can't be split, so its overload is reported whatever the advice is.
+  claim every minute in hour.start..hour.end() {
+    every single: Block {
+      if single.first == single.last and hour.count(single, minute) > single.capacity {
+        result.any(each => each.minute == minute)
+      }
+    }
   }
 
   claim every report in result { is_accurate(report, hour, advised) }
