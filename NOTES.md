@@ -4,7 +4,7 @@
 - The spec gives no airspace, capacities or handover time. They are made up: six sectors, thirteen permitted groupings, and ten minutes for a handover. Should a trainer be able to load their own?
 - "The staff available" is read as one number, which holds for the whole hour until the manager changes it. Is a roster with breaks wanted?
 - "Occupancy" is read as the flights that are in a block at any time during a minute, and it's the only measure of workload.
-- A combined block has a higher capacity than its parts, so combining can clear an overload: 13 flights in SL are too many, but not for SOUTH if SH is empty. Should a sector's own capacity still apply while it's combined?
+- A combined block has a higher capacity than its parts. So that combining can't hide an overload, each part keeps its own capacity too: 11 flights in SL are one too many, even as part of SOUTH. Is that right, or should only the combined figure count?
 
 ## Rules that must always hold
 1. A flight counts in a sector just when its route is inside it, whether it came in from the side, by climbing or by descending.
@@ -12,12 +12,12 @@
 3. Every sector is worked by exactly one controller.
 4. Nothing that is recommended or scheduled needs more controllers than are available.
 5. Nothing is recommended or scheduled with less notice than a handover takes.
-6. Unavoidable overloads stay visible.
+6. Unavoidable overloads stay visible. Combining sectors never hides one.
 7. The flights listed behind a peak are the ones that were counted in it.
 
 ## Other rules
 - A point on a border belongs to the sector that's east of it, north of it or above it.
-- A block is overloaded when it has more flights than its capacity. It's yellow at its capacity, or one below.
+- A block is overloaded when it, or any sector or block inside it, has more flights than its capacity. Its excess is the largest of theirs. It's yellow when one of them is at its capacity, or one below.
 - The advice has the fewest flight-minutes over capacity in the hour. After that it prefers fewer controllers, fewer nearly full blocks and fewer handovers.
 - What's already scheduled stays the advice while it has no more overload than the best plan, and hardly more effort.
 - An overload is unavoidable if it remains under the advice. That includes one which could be cleared only by causing at least as much at another time.

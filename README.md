@@ -13,9 +13,9 @@ This is the first exercise after `a` and Enter have scheduled the advice, and `p
 ```
  06:00 running  Outlook #1                 1 of 4 staff in use  Handover 10 min
                  ▏06:00    ▏06:10    ▏06:20          06:41▼        ▏06:50
- WH ┐ WH         ALL                    WEST         WH                WEST
-    ┘ 7/12                              _____________▄▅▆▆▅▅▆▆▆▆▆▆▆▄▅▄▄▄______
- WL ┐▶WL                                 ▂   ▂▃▃▃▂ ▃▅WL   11     221   ██▇▆▆▆
+ WH ┐ WH         ALL                    WEST         WH
+    ┘ 7/12                              _____________▄▅▆▆▅▅▆▆▆▆▆▆▆▄▅▄▄▄▃▃▄▃▂▂
+ WL ┐▶WL                                 ▂   ▂▃▃▃▂ ▃▅WL   11     221   1
     ┘ 11/10                             ████▇████████▇█▇▇█████▇▇▇████████████
  NH ┐ NORTH                             NORTH
     │ 9/14       _________________________________________┊__________________
@@ -25,14 +25,14 @@ This is the first exercise after `a` and Enter have scheduled the advice, and `p
     │ 12/14       ▃▃▃▃▃▃▆▆▆██▆▆█████████__________________┊__________________
  SL │            ███████████████████████        ▄▅▇▇▇▆▅▄▅▄▆▄▃▅▄▂▂▂▃▃▃▃
     ┘            ███████████████████████▇▇▇▇▇▇▇███████████████████████▇██▆▆▆▆
- Controllers     1────────────▒▒▒▒▒▒▒▒▒▒3──▒▒▒▒▒▒▒▒▒▒4───────▒▒▒▒▒▒▒▒▒▒3─────
- Overload        ·········································XX·····XXX·········
- Unavoidable 5 min. Worst WL +2 at 06:48: no grouping clears it
+ Controllers     1────────────▒▒▒▒▒▒▒▒▒▒3──▒▒▒▒▒▒▒▒▒▒4───────────────────────
+ Overload        ·········································XX·····XXX···X·····
+ Unavoidable 6 min. Worst WL +2 at 06:48: no grouping clears it
  At 06:41    WL has 11 flights, 1 too many: no grouping clears it
- Scheduled   06:23 WEST/NORTH/SOUTH, 06:36 WH/WL/NORTH/SOUTH, 06:54
-             WEST/NORTH/SOUTH
+ Scheduled   06:23 WEST/NORTH/SOUTH, 06:36 WH/WL/NORTH/SOUTH
+
  Advice      Keep to the schedule.
-             Flight-minutes over capacity: 7 scheduled, 7 advised.
+             Flight-minutes over capacity: 8 scheduled, 8 advised.
  Scheduled.
  p peak  f flights  g grouping  a advice  space pause  ? help  q quit
 ```

@@ -1,5 +1,5 @@
 import random
-import ./airspace { Sector }
+import ./airspace { Block, Sector }
 import ./helpers { Load, forecast_of, load }
 
 fn advised(loads: [Load], plan: Schedule) -> List<(Minute, Grouping)> {
@@ -50,12 +50,27 @@ test "a booking that's a little early is kept, and one that's a minute late isn'
   expect advised(rush(20, 60), Schedule.new(0, 2).changed(21, :west_apart)) == [(20, :west_apart)]
 }
 
+// `counts` has one minute's flights in each block.
+fn flights_over(grouping: Grouping, counts: [Size]) -> Int {
+  var total = 0
+  for block in grouping.blocks {
+    var most = 0
+    for i, inner in Block.all {
+      if block.contains(inner) { most = max(most, counts[i] - inner.capacity) }
+    }
+
+    total += most
+  }
+
+  total
+}
+
 // The least overload from `minute` on, found by trying every plan. `current` can't be changed
 // before the minute `free`.
 fn least_overload(hour: Forecast, staff: Int, minute: Int, current: Grouping, free: Int) -> Int {
   if minute == hour.counts.size { return 0 }
 
-  over = current.blocks.sum(block => max(hour.counts[minute][Int(block)] - block.capacity, 0))
+  over = flights_over(current, hour.counts[minute])
   var least = over + least_overload(hour, staff, minute + 1, current, free)
   if minute < free { return least }
 
@@ -107,7 +122,7 @@ fn least_overload_forward(hour: Forecast, plan: Schedule) -> Int {
       }
 
       for move in moves {
-        reached = total + move.0.blocks.sum(block => max(counts[Int(block)] - block.capacity, 0))
+        reached = total + flights_over(move.0, counts)
         next_totals[move] = min(reached, next_totals.get(move) else reached)
       }
     }

@@ -47,7 +47,7 @@ claim every point: Point {
 }
 
 // What one controller works: the sectors from `first` to `last`. It's overloaded in any minute when
-// it has more than `capacity` flights.
+// it, or any block that it contains, has more than its `capacity` of flights.
 pub table Block | title: Str  | first: Sector | last: Sector | capacity: Int {
   whole         | "ALL"       | :west_high    | :south_low   | 18
   northwest     | "NORTHWEST" | :west_high    | :north_low   | 16

@@ -57,13 +57,19 @@ fn reason_text(reason: Reason) -> Text {
   }
 }
 
+// The block's own count can't explain its color if a part of it is fuller, so that part is named.
 fn selection_text(app: App) -> Text {
-  (hour, block) = (app.watch.forecast, app.block())
-  count = "{block.title} has {hour.count(block, app.cursor).with_noun("flight", "flights")}"
-  excess = hour.excess(block, app.cursor)
-  if excess == 0 { return "{count}, and can take {block.capacity}" }
+  (hour, block, minute) = (app.watch.forecast, app.block(), app.cursor)
+  count = "{block.title} has {hour.count(block, minute).with_noun("flight", "flights")}"
+  (tightest, excess) = (hour.bottleneck(block, minute), hour.excess(block, minute))
+  if excess > 0 {
+    over = if tightest == block { ", {excess} too many" } else { " ({tightest.title} +{excess})" }
+    return "{count}{over}: {remedy_text(app.watch, block, minute)}"
+  }
 
-  "{count}, {excess} too many: {remedy_text(app.watch, block, app.cursor)}"
+  room = "{count}, and can take {block.capacity}"
+  if tightest == block or not hour.is_busy(block, minute) { return room }
+  "{room} ({tightest.title} {hour.count(tightest, minute)}/{tightest.capacity})"
 }
 
 // What the advice does for the airspace of an overloaded block.

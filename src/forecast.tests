@@ -3,7 +3,8 @@ import ./helpers { route_of }
 test "a block is overloaded only beyond its capacity, and only while it's worked" {
   var known = Traffic.new()
   for n in 0..14 {
-    known.file("WEST{n}", route_of([(6000, 10, 10, 300), (9000, 90, 10, 300)]))
+    level = if n < 7 { 200 } else { 300 }
+    known.file("WEST{n}", route_of([(6000, 10, 10, level), (9000, 90, 10, level)]))
   }
 
   for n in 0..6 {

@@ -16,6 +16,7 @@ const legend = """
   Each band is one controller's block, and a bar is its flights in a minute.
   Its capacity is at the line ___, or else at the top of the bars' row.
   A digit above a bar is how many too many, and + is ten or more.
+  Each part of a block keeps its own capacity, and is named if it's fuller.
   ▒ handover   ! overload that the advice clears   X unavoidable overload
   """
 

@@ -24,7 +24,7 @@ pub fn load(sector: Sector, flights: Flights, from: LoadMinute, to: LoadMinute) 
 // A forecast that starts at minute 0.
 pub fn forecast_of(loads: [Load], minutes: Size = 60) -> Forecast {
   counts = List.filled_by(minutes, minute => Block.all.map(block => count_of(loads, block, minute)))
-  Forecast { start: 0, counts }
+  Forecast.new(0, counts)
 }
 
 fn count_of(loads: [Load], block: Block, minute: Int) -> Size {

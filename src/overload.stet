@@ -13,8 +13,14 @@ pub type Reason =
 
 pub type Verdict = clear | avoidable | unavoidable(Reason)
 
+spec fn has_too_many(hour: Forecast, block: Block, minute: Minute) -> Bool {
+  any inner: Block {
+    block.contains(inner) and hour.count(inner, minute) > inner.capacity
+  }
+}
+
 spec fn is_over_capacity(hour: Forecast, grouping: Grouping, minute: Minute) -> Bool {
-  grouping.blocks.any(block => hour.count(block, minute) > block.capacity)
+  grouping.blocks.any(block => has_too_many(hour, block, minute))
 }
 
 fn is_overloaded(hour: Forecast, grouping: Grouping, minute: Minute) -> Bool {
@@ -107,8 +113,8 @@ spec fn is_accurate(report: Overload, hour: Forecast, plan: Schedule) -> Bool {
   worked = plan.grouping_at(minute).blocks
   hour.start <= minute < hour.end()
     and worked.has(block)
-    and 0 < excess == hour.count(block, minute) - block.capacity
-    and worked.all(other => hour.count(other, minute) - other.capacity <= excess)
+    and 0 < excess == hour.block_over(block, minute)
+    and worked.all(other => hour.block_over(other, minute) <= excess)
     and explains(why, hour, plan, minute)
 }
 

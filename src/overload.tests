@@ -19,17 +19,17 @@ test "an overload that the advice clears is avoidable" {
 
 test "an overload is unavoidable until a handover could finish" {
   expect left_over([load(:west_high, 10, 9, 30), load(:north_high, 10, 9, 30)], 6)
-    == [(9, :whole, 2, :too_soon)]
+    == [(9, :whole, 4, :too_soon)]
 }
 
 test "an overload for want of staff says how many it needs" {
   loads = [load(:west_high, 10, 20, 21), load(:west_low, 10, 20, 21)]
-  expect left_over(loads, 2) == [(20, :whole, 2, :needs_staff(3))]
+  expect left_over(loads, 2) == [(20, :whole, 6, :needs_staff(3))]
   expect left_over(loads, 3).is_empty()
 }
 
 test "no staff can clear a single sector that has too many flights" {
-  expect left_over([load(:south_low, 20, 59, 60)], 6) == [(59, :whole, 2, :too_busy)]
+  expect left_over([load(:south_low, 20, 59, 60)], 6) == [(59, :whole, 10, :too_busy)]
 }
 
 test "a brief overload is left if regrouping for it would cause a longer one" {

@@ -1,6 +1,6 @@
 // What the two overload lines have to say. It's worked out from the traffic, without the forecast
 // or the overload module, so that a slip in either shows as a difference.
-import ./airspace { Block, Grouping }
+import ./airspace { Block, Grouping, Sector }
 import ./clock { Minute, minute_text }
 import ./schedule { Schedule }
 import ./watch { Watch }
@@ -12,7 +12,7 @@ pub data OverloadLines { marks: Text, summary: Text }
 pub fn expected_lines(watch: Watch, plan: Schedule) -> OverloadLines {
   var marks = "", minutes_left = 0, most = 0, worst = ""
   for minute in watch.now()..watch.now() + 60 {
-    over = Block.all.map(block => watch.traffic.occupancy(block, minute) - block.capacity)
+    over = flights_over(watch, minute)
     (drawn, advised) = (plan.grouping_at(minute), watch.advised.grouping_at(minute))
     obstacle = obstacle_at(watch.schedule, minute, over)
     is_left = obstacle is not none or not copes(advised, over)
@@ -37,7 +37,21 @@ pub fn expected_lines(watch: Watch, plan: Schedule) -> OverloadLines {
   OverloadLines { marks, summary }
 }
 
-// `over` has each block's flights, less its capacity.
+// For each block, the most by which it or any block inside it is over capacity.
+fn flights_over(watch: Watch, minute: Minute) -> List<Int> {
+  var over = List.filled(Block.all.size, 0)
+  for inner in Block.all {
+    surplus = watch.traffic.occupancy(inner, minute) - inner.capacity
+    for i, block in Block.all {
+      if Sector.all.all(sector => block.has(sector) or not inner.has(sector)) {
+        over[i] = max(over[i], surplus)
+      }
+    }
+  }
+
+  over
+}
+
 fn copes(grouping: Grouping, over: [Int]) -> Bool {
   grouping.blocks.all(block => over[Int(block)] <= 0)
 }

@@ -9,6 +9,10 @@ pub data Peak { minute: Minute, block: Block }
 // Peaks are visited from left to right, and then from top to bottom.
 fn Peak.place(self) -> (Minute, Int) { (@minute, Int(@block.first)) }
 
+fn fullness(hour: Forecast, block: Block, minute: Minute) -> (Int, Size) {
+  (hour.strain(block, minute), hour.count(block, minute))
+}
+
 // The fullest minute of each spell in which a block is worked while it's busy or overloaded.
 fn busy_peaks(hour: Forecast, plan: Schedule) -> List<Peak> {
   var peaks = List<Peak>()
@@ -20,7 +24,9 @@ fn busy_peaks(hour: Forecast, plan: Schedule) -> List<Peak> {
         peaks.push(Peak { minute, block })
       } else if is_busy {
         edit peak = peaks[peaks.size - 1]
-        if hour.count(block, minute) > hour.count(block, peak.minute) { peak.minute = minute }
+        if fullness(hour, block, minute) > fullness(hour, block, peak.minute) {
+          peak.minute = minute
+        }
       }
 
       is_in_spell = is_busy
@@ -36,8 +42,7 @@ fn nearest_to_capacity(hour: Forecast, plan: Schedule) -> Peak {
     fullest.push(Peak { minute, block: hour.fullest(plan.grouping_at(minute), minute) })
   }
 
-  fullest.max_by(peak => hour.count(peak.block, peak.minute) - peak.block.capacity)
-    else panic("a forecast has minutes")
+  fullest.max_by(peak => hour.strain(peak.block, peak.minute)) else panic("a forecast has minutes")
 }
 
 // The first peak follows the last. A quiet hour has one peak, which is its fullest minute.

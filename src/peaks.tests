@@ -25,3 +25,8 @@ test "each busy spell has one peak, even if two share a minute" {
 test "a quiet hour's peak is its fullest minute" {
   expect tour([load(:south_low, 6, 31, 33)]).all(stop => stop == (31, :east))
 }
+
+test "a spell's peak is where a sector is overloaded, even if its block has more flights later" {
+  loads = [load(:west_low, 11, 20, 21), load(:west_low, 7, 21, 25), load(:west_high, 7, 21, 25)]
+  expect tour(loads).all(stop => stop == (20, :west))
+}

@@ -86,7 +86,7 @@ test "a screen of any size can be drawn" {
         expect screen.contains("▶ALL") and screen.lines()[rows - 1].ends_with("? help  q quit")
       }
 
-      if columns >= 17 and rows >= 1 { expect line_of(screen, "Unavoidable")[13] == '5' }
+      if columns >= 17 and rows >= 1 { expect line_of(screen, "Unavoidable")[13] == '6' }
     }
   }
 }
@@ -202,8 +202,8 @@ test "on a narrow terminal the marks wrap, and each row says when it starts" {
   var desk = Desk(size: (60, 20))
   expect desk.screen().contains("""
      Overload  06:00 ·······················!!!!!!!
-               06:30 !!!!!!!!!!!XX!!!!!XXX!!!!!!!!!
-     Unavoidable 5 min. Worst WL +2 at 06:48: no grouping clears
+               06:30 !!!!!!!!!!!XX!!!!!XXX!!!X!!!!!
+     Unavoidable 6 min. Worst WL +2 at 06:48: no grouping clears
                  it
     """)
 }
@@ -243,12 +243,12 @@ test "a wide terminal repeats each mark, and loses none" {
 test "marks that can't fit say that they're cut, and the overloaded minutes are still counted" {
   var desk = Desk(size: each((26, 24), (20, 12), (27, 11), (37, 5), (60, 3), (60, 2)))
   shown = overload_lines(desk.press(each("", "f", "?")))
-  expect shown.marks.ends_with("…") and shown.summary.starts_with("5 min.")
+  expect shown.marks.ends_with("…") and shown.summary.starts_with("6 min.")
 }
 
 test "a terminal of one row has the unavoidable overloads" {
   var desk = Desk(size: (80, 1))
-  expect desk.screen().contains("Unavoidable 5 min. Worst WL +2 at 06:48: no grouping clears it")
+  expect desk.screen().contains("Unavoidable 6 min. Worst WL +2 at 06:48: no grouping clears it")
 }
 
 test "an overload that no grouping for the staff clears is marked, whatever the manager does" {
@@ -281,7 +281,7 @@ test "scheduling the advice clears the avoidable marks, and leaves the others" {
 
   after = desk.press("a\r")
   expect line_of(after, "Overload") == line_of(before, "Overload").replace("!", "·")
-  expect after.contains("Unavoidable 5 min. Worst WL +2 at 06:48: no grouping clears it")
+  expect after.contains("Unavoidable 6 min. Worst WL +2 at 06:48: no grouping clears it")
 }
 
 fn flight_rows(screen: Str) -> List<Str> {
@@ -321,7 +321,7 @@ test "the arrows choose whose route is shown" {
 test "the list follows a previewed block, and Esc goes back one step at a time" {
   var desk = Desk()
   screen = desk.press("a.....{left}{left}{down}f")
-  expect screen.contains("12 flights in WL at 06:48") and screen.contains("Unavoidable 5 min")
+  expect screen.contains("12 flights in WL at 06:48") and screen.contains("Unavoidable 6 min")
   expect desk.press(escape).contains("▶WL") and desk.screen().contains("PREVIEW")
   expect not desk.press(escape).contains("PREVIEW")
 }
@@ -335,7 +335,7 @@ test "an overload that's only partly unavoidable says how much the advice would 
 test "the help scrolls from the keys to the permitted groupings, and covers no overload" {
   var desk = Desk()
   screen = desk.press("?")
-  expect screen.contains("go to the next peak") and screen.contains("Unavoidable 5 min")
+  expect screen.contains("go to the next peak") and screen.contains("Unavoidable 6 min")
   expect desk.press(down.repeat(60)).contains("6 staff: WH 12, WL 10, NH 12, NL 10, SH 12, SL 10")
   expect desk.press(each("?", escape)).contains("▶ALL")
 }
@@ -398,4 +398,11 @@ test "a sector's overload stays visible while it's combined" {
   expect desk.app.watch.traffic.occupancy(:south_low, 401) == 11
   expect desk.app.plan().grouping_at(401).blocks.has(:south)
   expect shown.marks.char_list()[41] == 'X' and shown.summary.starts_with("2 min.")
+}
+
+test "the part of a block that's overloaded or nearly full is named" {
+  var desk = Desk(31)
+  expect desk.press("a\r....{down}{right}")
+    .contains("SOUTH has 13 flights (SL +1): no grouping clears it")
+  expect desk.press(right.repeat(2)).contains("SOUTH has 12 flights, and can take 14 (SL 10/10)")
 }
