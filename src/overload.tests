@@ -56,3 +56,14 @@ test "the worst block is the one furthest over its capacity, and of two minutes 
   expect worst_of(unavoidable(hour, plan))
     == Overload { minute: 22, block: :south_low, excess: 9, reason: :too_busy }
 }
+
+test "the worst block's reason is its own, and not another sector's" {
+  loads = [
+    load(:west_high, 2, 20, 21),
+    load(:west_low, 11, 20, 21),
+    load(:north_high, 10, 20, 21),
+    load(:south_high, 10, 20, 21),
+  ]
+  expect left_over(loads, 2) == [(20, :east, 4, :needs_staff(3))]
+  expect left_over(loads, 3) == [(20, :west, 1, :too_busy)]
+}

@@ -406,3 +406,10 @@ test "the part of a block that's overloaded or nearly full is named" {
     .contains("SOUTH has 13 flights (SL +1): no grouping clears it")
   expect desk.press(right.repeat(2)).contains("SOUTH has 12 flights, and can take 14 (SL 10/10)")
 }
+
+test "a block that one more controller would clear says so, even if another can't be cleared" {
+  var desk = Desk(staff: 2)
+  before = line_of(desk.press("a\r.....{down}"), "At")
+  expect desk.press("+").contains("EAST has 22 flights, 6 too many: the advice clears it")
+  expect before.ends_with("EAST has 22 flights, 6 too many: needs 3 controllers")
+}
