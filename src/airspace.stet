@@ -72,7 +72,11 @@ pub fn Block.contains(self, other: Block) -> Bool {
   @has(other.first) and @has(other.last)
 }
 
-pub fn Block.overlaps(self, other: Block) -> Bool { @has(other.first) or other.has(@first) }
+pub fn Block.overlaps(self, other: Block) -> Bool {
+  claim result == any sector: Sector { @has(sector) and other.has(sector) }
+
+  @has(other.first) or other.has(@first)
+}
 
 // The permitted groupings, from the fewest controllers to the most.
 pub table Grouping   | blocks: [Block] {

@@ -36,6 +36,13 @@ spec fn can_clear(hour: Forecast, controllers: Int, minute: Minute) -> Bool {
   }
 }
 
+// Every grouping gives some of the block's airspace to an overloaded controller.
+spec fn is_hopeless(hour: Forecast, block: Block, minute: Minute) -> Bool {
+  every grouping: Grouping {
+    grouping.blocks.any(each => each.overlaps(block) and has_too_many(hour, each, minute))
+  }
+}
+
 // What each reason tells the manager. Only one of them can be true of a minute.
 spec fn explains(why: Reason, hour: Forecast, plan: Schedule, minute: Minute) -> Bool {
   has_time = minute >= (plan.handover?.at else plan.now) + handover_minutes
@@ -135,6 +142,11 @@ pub fn unavoidable(hour: Forecast, advised: Schedule) -> List<Overload> {
   }
 
   claim every report in result { is_accurate(report, hour, advised) }
+
+  // The manager is never told to give up on a block that some grouping would clear.
+  claim every report in result {
+    if report.reason is :too_busy { is_hopeless(hour, report.block, report.minute) }
+  }
 
   // No minute is counted twice.
   claim every i in 1..result.size { result[i - 1].minute < result[i].minute }

@@ -1,5 +1,5 @@
 // These tests drive the display with no terminal.
-import ./airspace { Grouping }
+import ./airspace { Block, Grouping }
 import ./airways { Exercise }
 import ./overload_model { OverloadLines, expected_lines }
 import ./schedule { Staff }
@@ -412,4 +412,38 @@ test "a block that one more controller would clear says so, even if another can'
   before = line_of(desk.press("a\r.....{down}"), "At")
   expect desk.press("+").contains("EAST has 22 flights, 6 too many: the advice clears it")
   expect before.ends_with("EAST has 22 flights, 6 too many: needs 3 controllers")
+}
+
+// The line for the selection, for each block that's drawn in each minute of the hour.
+fn Desk.selections(edit self) -> List<(Int, Block, Text)> {
+  var lines = List<(Int, Block, Text)>()
+  for _ in 0..60 {
+    for _ in @app.plan().grouping_at(@app.cursor).blocks {
+      lines.push((@app.cursor, @app.block(), line_of(@screen(), "At")))
+      @app.select_below()
+    }
+
+    for _ in 0..5 { @app.select_above() }
+    @app.move_cursor(1)
+  }
+
+  lines
+}
+
+test "a block is said to be beyond help only if one of its own sectors has too many flights" {
+  var desk = Desk(each(1, 5, 6), each(1..=5))
+  _ = desk.press(each("a", "G"))
+  known = desk.app.watch.traffic
+  for (minute, block, line) in desk.selections() {
+    is_hopeless = Grouping.all_split.blocks.any(single => {
+      block.has(single.first) and known.occupancy(single, minute) > single.capacity
+    })
+
+    if line.ends_with("no grouping clears it") { expect is_hopeless }
+    if ["needs", "least bad", "advice clears"].any(words => line.contains(words)) {
+      expect not is_hopeless
+    }
+
+    expect not line.ends_with("…")
+  }
 }
