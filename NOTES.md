@@ -22,7 +22,7 @@
 - What's already scheduled stays the advice while it has no more overload than the best plan, and hardly more effort.
 - An overload is unavoidable if it remains under the advice. That includes one which could be cleared only by causing at least as much at another time.
 - The Unavoidable line is about the advice, and the marks are about the plan that's drawn. So a minute that the line counts has no X if that plan clears it, at the cost of another.
-- The reason for an overload is about the whole airspace in that minute, and not just the selected block.
+- The reason for an overload is about the block that's named. "Needs 3 controllers" is the fewest who could clear its airspace in that minute without moving the overload elsewhere.
 - Only one handover runs at a time, so changes are at least ten minutes apart. Once a handover has begun, its change can't be canceled.
 - Scheduling a grouping replaces any scheduled change that's less than ten minutes from it. Scheduling the advice replaces them all. A preview says which would go.
 - Nothing is scheduled unless the manager presses Enter.

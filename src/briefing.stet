@@ -79,7 +79,7 @@ fn remedy_text(watch: Watch, block: Block, minute: Minute) -> Text {
   left = advised_blocks.sum(other => hour.excess(other, minute))
   if left == 0 { return "the advice clears it" }
   if left < hour.excess(block, minute) { return "the advice cuts that to {left}" }
-  reason_text(overload.reason(hour, watch.advised, minute))
+  reason_text(overload.reason(hour, watch.advised, block, minute))
 }
 
 fn changes_text(plan: Schedule) -> Text {

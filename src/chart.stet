@@ -153,9 +153,9 @@ pub fn draw_staffing(edit frame: Frame, hour: Forecast, plan: Schedule) {
 }
 
 table verdict_mark(verdict: Verdict) -> (Str, Style) {
-  :clear          => ("·", styles.muted)
-  :avoidable      => ("!", styles.alarm)
-  :unavoidable(_) => ("X", styles.unavoidable)
+  :clear       => ("·", styles.muted)
+  :avoidable   => ("!", styles.alarm)
+  :unavoidable => ("X", styles.unavoidable)
 }
 
 // How many rows the hour's marks take. Each row has a multiple of ten minutes.

@@ -118,6 +118,17 @@ pub spec fn Forecast.block_over(self, block: Block, minute: Int) -> Int {
   max(surplus(counts, @bottlenecks[minute - @start][Int(block)]), 0)
 }
 
+// A controller who is given more airspace is never less overloaded for it.
+pub proof fn combining_never_helps(hour: Forecast, minute: Minute) {
+  claim every block: Block {
+    every inner: Block {
+      if block.contains(inner) {
+        hour.block_over(inner, minute) <= hour.block_over(block, minute)
+      }
+    }
+  }
+}
+
 // How many flights too many the block has.
 pub fn Forecast.excess(self, block: Block, minute: Minute) -> Int {
   claim result == @block_over(block, minute)

@@ -4,19 +4,17 @@ import ./clock { Minute }
 import ./forecast { Forecast }
 import ./schedule { Schedule, gives_notice, handover_minutes }
 
-// Why even the advice leaves an overload.
+// Why even the advice leaves an overload in a block's airspace.
 pub type Reason =
   | too_soon           // no handover can finish by then
   | needs_staff(Size)  // it would take this many controllers
-  | too_busy           // every permitted grouping is overloaded
+  | too_busy           // every permitted grouping is overloaded there
   | least_bad          // clearing it would cause at least as much overload at another time
 
-pub type Verdict = clear | avoidable | unavoidable(Reason)
+pub type Verdict = clear | avoidable | unavoidable
 
 spec fn has_too_many(hour: Forecast, block: Block, minute: Minute) -> Bool {
-  any inner: Block {
-    block.contains(inner) and hour.count(inner, minute) > inner.capacity
-  }
+  hour.block_over(block, minute) > 0
 }
 
 spec fn is_over_capacity(hour: Forecast, grouping: Grouping, minute: Minute) -> Bool {
@@ -29,11 +27,57 @@ fn is_overloaded(hour: Forecast, grouping: Grouping, minute: Minute) -> Bool {
   grouping.blocks.any(block => hour.excess(block, minute) > 0)
 }
 
-// Whether so many controllers could work this minute with no overload.
-spec fn can_clear(hour: Forecast, controllers: Int, minute: Minute) -> Bool {
-  any grouping: Grouping {
-    grouping.blocks.size <= controllers and not is_over_capacity(hour, grouping, minute)
+// Whether `grouping` clears the block's airspace without moving the overload elsewhere. So any of
+// its blocks that's still overloaded has no more sectors than it has in `advised`.
+spec fn is_relief(
+  grouping: Grouping,
+  hour: Forecast,
+  advised: Grouping,
+  block: Block,
+  minute: Minute,
+) -> Bool {
+  opaque
+  every each in grouping.blocks {
+    if has_too_many(hour, each, minute) {
+      not each.overlaps(block) and advised.blocks.any(other => other.contains(each))
+    }
   }
+}
+
+// Whether so many controllers could relieve the block in this minute.
+spec fn can_clear(
+  controllers: Int,
+  hour: Forecast,
+  advised: Grouping,
+  block: Block,
+  minute: Minute,
+) -> Bool {
+  any grouping: Grouping {
+    grouping.blocks.size <= controllers and is_relief(grouping, hour, advised, block, minute)
+  }
+}
+
+fn controllers_to_clear(hour: Forecast, advised: Grouping, block: Block, minute: Minute) -> Size? {
+  claim every controllers: Int {
+    can_clear(controllers, hour, advised, block, minute)
+      == (result is some(needed) and needed <= controllers)
+  }
+
+  for tried, grouping in Grouping.all {
+    invariant every other: Grouping {
+      Int(other) >= tried or not is_relief(other, hour, advised, block, minute)
+    }
+
+    relieves = grouping.blocks.all(each => {
+      hour.excess(each, minute) == 0
+        or not each.overlaps(block) and advised.blocks.any(other => other.contains(each))
+    })
+
+    prove relieves == is_relief(grouping, hour, advised, block, minute)
+    if relieves { return grouping.controllers() }
+  }
+
+  none
 }
 
 // Every grouping gives some of the block's airspace to an overloaded controller.
@@ -43,17 +87,36 @@ spec fn is_hopeless(hour: Forecast, block: Block, minute: Minute) -> Bool {
   }
 }
 
-// What each reason tells the manager. Only one of them can be true of a minute.
-spec fn explains(why: Reason, hour: Forecast, plan: Schedule, minute: Minute) -> Bool {
+// If splitting every sector apart doesn't clear a block, nothing does.
+proof fn split_is_last_resort(hour: Forecast, advised: Grouping, block: Block, minute: Minute) {
+  claim is_relief(:all_split, hour, advised, block, minute) or is_hopeless(hour, block, minute)
+
+  prove every single in Grouping.all_split.blocks {
+    every grouping: Grouping { grouping.blocks.any(each => each.contains(single)) }
+  }
+
+  forecast.combining_never_helps(hour, minute)
+}
+
+// What each reason tells the manager. Only one of them can be true of a block in a minute.
+spec fn explains(
+  why: Reason,
+  hour: Forecast,
+  plan: Schedule,
+  block: Block,
+  minute: Minute,
+) -> Bool {
+  opaque
   has_time = minute >= (plan.handover?.at else plan.now) + handover_minutes
+  worked = plan.worked_at(minute)
   match why {
     :too_soon => not has_time
     :needs_staff(needed) => has_time
       and needed > plan.staff
-      and can_clear(hour, needed, minute)
-      and not can_clear(hour, needed - 1, minute)
-    :too_busy => has_time and every grouping: Grouping { is_over_capacity(hour, grouping, minute) }
-    :least_bad => has_time and can_clear(hour, plan.staff, minute)
+      and can_clear(needed, hour, worked, block, minute)
+      and not can_clear(needed - 1, hour, worked, block, minute)
+    :too_busy => has_time and is_hopeless(hour, block, minute)
+    :least_bad => has_time and can_clear(plan.staff, hour, worked, block, minute)
   }
 }
 
@@ -81,34 +144,27 @@ pub fn verdict(hour: Forecast, plan: Schedule, advised: Schedule, minute: Minute
     }
   }
 
-  // It's never called unavoidable if the advice clears it, and the reason that's given is true.
-  claim if result is :unavoidable(why) {
-    is_over_capacity(hour, advised.grouping_at(minute), minute)
-      and explains(why, hour, advised, minute)
-  }
-
+  // It's never called unavoidable if the advice clears it.
+  claim if result is :unavoidable { is_over_capacity(hour, advised.grouping_at(minute), minute) }
   claim if result is :avoidable {
     not is_over_capacity(hour, advised.grouping_at(minute), minute)
   }
 
   if not is_overloaded(hour, plan.grouping_at(minute), minute) { return :clear }
   if not is_overloaded(hour, advised.grouping_at(minute), minute) { return :avoidable }
-  :unavoidable(reason(hour, advised, minute))
+  :unavoidable
 }
 
-// Why the advice leaves this minute overloaded.
-pub fn reason(hour: Forecast, advised: Schedule, minute: Minute) -> Reason {
-  claim explains(result, hour, advised, minute)
+// Why the advice leaves an overload in this block's airspace. The block needn't be one of its own.
+pub fn reason(hour: Forecast, advised: Schedule, block: Block, minute: Minute) -> Reason {
+  claim explains(result, hour, advised, block, minute)
 
   if minute < advised.earliest() { return :too_soon }
 
-  smallest = Grouping.all.first_where(grouping => not is_overloaded(hour, grouping, minute))
-    else return :too_busy
-  if smallest.controllers() > advised.staff {
-    :needs_staff(smallest.controllers())
-  } else {
-    :least_bad
-  }
+  worked = advised.grouping_at(minute)
+  proof split_is_last_resort(hour, worked, block, minute)
+  needed = controllers_to_clear(hour, worked, block, minute) else return :too_busy
+  if needed > advised.staff { :needs_staff(needed) } else { :least_bad }
 }
 
 // `block` is the minute's most overloaded, and has `excess` flights too many.
@@ -122,7 +178,7 @@ spec fn is_accurate(report: Overload, hour: Forecast, plan: Schedule) -> Bool {
     and worked.has(block)
     and 0 < excess == hour.block_over(block, minute)
     and worked.all(other => hour.block_over(other, minute) <= excess)
-    and explains(why, hour, plan, minute)
+    and explains(why, hour, plan, block, minute)
 }
 
 // Each minute that's overloaded even if the advice is followed.
@@ -143,11 +199,6 @@ pub fn unavoidable(hour: Forecast, advised: Schedule) -> List<Overload> {
 
   claim every report in result { is_accurate(report, hour, advised) }
 
-  // The manager is never told to give up on a block that some grouping would clear.
-  claim every report in result {
-    if report.reason is :too_busy { is_hopeless(hour, report.block, report.minute) }
-  }
-
   // No minute is counted twice.
   claim every i in 1..result.size { result[i - 1].minute < result[i].minute }
 
@@ -161,9 +212,16 @@ pub fn unavoidable(hour: Forecast, advised: Schedule) -> List<Overload> {
         == is_over_capacity(hour, advised.grouping_at(done), done)
     }
 
-    :unavoidable(why) = verdict(hour, advised, advised, minute) else continue
-    block = hour.fullest(advised.grouping_at(minute), minute)
-    overloads.push(Overload { minute, block, excess: hour.excess(block, minute), reason: why })
+    grouping = advised.grouping_at(minute)
+    if not is_overloaded(hour, grouping, minute) { continue }
+
+    block = hour.fullest(grouping, minute)
+    prove grouping.blocks.any(each => hour.block_over(each, minute) > 0)
+    prove hour.block_over(block, minute) > 0
+    why = reason(hour, advised, block, minute)
+    found = Overload { minute, block, excess: hour.excess(block, minute), reason: why }
+    prove is_accurate(found, hour, advised)
+    overloads.push(found)
   }
 
   overloads

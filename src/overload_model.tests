@@ -14,8 +14,7 @@ pub fn expected_lines(watch: Watch, plan: Schedule) -> OverloadLines {
   for minute in watch.now()..watch.now() + 60 {
     over = flights_over(watch, minute)
     (drawn, advised) = (plan.grouping_at(minute), watch.advised.grouping_at(minute))
-    obstacle = obstacle_at(watch.schedule, minute, over)
-    is_left = obstacle is not none or not copes(advised, over)
+    is_left = obstacle_at(watch, :whole, minute, over) is not none or not copes(advised, over)
     marks.add(if copes(drawn, over) { "·" } else if is_left { "X" } else { "!" })
     if copes(advised, over) { continue }
 
@@ -23,7 +22,7 @@ pub fn expected_lines(watch: Watch, plan: Schedule) -> OverloadLines {
     for block in advised.blocks {
       if over[Int(block)] <= most { continue }
       most = over[Int(block)]
-      why = obstacle else "the least bad choice"
+      why = obstacle_at(watch, block, minute, over) else "the least bad choice"
       worst = "{block.title} +{most} at {minute_text(minute)}: {why}"
     }
   }
@@ -56,11 +55,22 @@ fn copes(grouping: Grouping, over: [Int]) -> Bool {
   grouping.blocks.all(block => over[Int(block)] <= 0)
 }
 
-// What would stop any advice from clearing an overload in this minute.
-fn obstacle_at(plan: Schedule, minute: Minute, over: [Int]) -> Text? {
+// What would stop any advice from clearing the block, without adding to an overload elsewhere.
+fn obstacle_at(watch: Watch, block: Block, minute: Minute, over: [Int]) -> Text? {
+  (plan, advised) = (watch.schedule, watch.advised.grouping_at(minute))
   if minute < (plan.handover?.at else plan.now) + 10 { return "too soon for a handover" }
 
-  sizes = Grouping.all.filter(each => copes(each, over)).map(each => each.blocks.size)
+  var sizes = List<Size>()
+  for grouping in Grouping.all {
+    is_better = Sector.all.all(sector => {
+      worked = grouping.block_of(sector)
+      over[Int(worked)] == 0
+        or not block.has(sector) and advised.block_of(sector) == advised.block_of(worked.first)
+    })
+
+    if is_better { sizes.push(grouping.blocks.size) }
+  }
+
   needed = sizes.min() else return "no grouping clears it"
   if needed > plan.staff { "needs {needed} controllers" } else { none }
 }
