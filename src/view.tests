@@ -447,3 +447,10 @@ test "a block is said to be beyond help only if one of its own sectors has too m
     expect not line.ends_with("…")
   }
 }
+
+test "a block's name isn't cut down to another block's" {
+  var desk = Desk()
+  screen = desk.press("gg\r..GG\r" + "n".repeat(15))
+  expect desk.app.watch.schedule.open == :south_apart
+  expect not screen.lines()[2].contains("NORTHALL")
+}
