@@ -1,5 +1,5 @@
 // These tests drive the display with no terminal.
-import ./airspace { Block, Grouping }
+import ./airspace { Block, Grouping, Sector }
 import ./airways { Exercise }
 import ./overload_model { OverloadLines, expected_lines }
 import ./schedule { Staff }
@@ -453,4 +453,39 @@ test "a block's name isn't cut down to another block's" {
   screen = desk.press("gg\r..GG\r" + "n".repeat(15))
   expect desk.app.watch.schedule.open == :south_apart
   expect not screen.lines()[2].contains("NORTHALL")
+}
+
+// Each word in the chart, with the sector whose row it's on and the column where it starts.
+fn chart_words(screen: Str) -> List<(Sector, Size, Text)> {
+  var words = List<(Sector, Size, Text)>()
+  for sector in Sector.all {
+    var word = ""
+    for column, cell in "{screen.lines()[2 + 2 * Int(sector)].pad_end(17)} ".char_list()[17..] {
+      if cell is 'A'..='Z' {
+        word.push_char(cell)
+      } else if not word.is_empty() {
+        words.push((sector, column - word.size, word))
+        word.clear()
+      }
+    }
+  }
+
+  words
+}
+
+test "every word in the chart is the whole name of the block below it" {
+  (columns, width) = each((80, 1), (137, 2))
+  var desk = Desk(each(1, 5, 6), each(2, 5), size: (columns, 24)), names = Set<Text>()
+  for _ in 0..60 {
+    for (sector, column, word) in chart_words(desk.press("a\rn")) {
+      for under in column..column + word.size {
+        worked = desk.app.plan().grouping_at(desk.app.watch.now() + under / width)
+        expect word == worked.block_of(sector).title
+      }
+
+      names.add(word)
+    }
+  }
+
+  expect names.size >= 3
 }
