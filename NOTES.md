@@ -30,4 +30,5 @@
 - The clock is held during a preview, and while the flight list or the help is open.
 - Every exercise starts at 06:00 with all the sectors combined, has a rush every two hours, and runs until the manager quits. Nothing is saved.
 - An update never changes where a flight has already been.
+- The chart names a block only where its whole name fits between the overload digits. The legend on the left always names the blocks at the cursor.
 - On a terminal that's too small, the chart gives way before the overload lines do, and so does everything else. Under 77 columns those lines wrap, and each row of marks says when it starts. If even they can't fit, they end in an ellipsis.

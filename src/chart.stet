@@ -55,14 +55,13 @@ pub fn draw_bands(edit frame: Frame, app: App, plan: Schedule) {
   for block in plan.grouping_at(app.cursor).blocks { draw_legend(edit frame, app, block) }
 
   for block in Block.all {
-    var minutes_open = 0
-    for minute in hour.start..hour.end() {
-      if plan.grouping_at(minute).blocks.has(block) {
-        draw_heading(edit frame, hour, block, minute, minutes_open)
+    var opened = hour.start
+    for minute in hour.start..=hour.end() {
+      if minute < hour.end() and plan.grouping_at(minute).blocks.has(block) {
         draw_bar(edit frame, hour, block, minute, is_at_cursor: minute == app.cursor)
-        minutes_open += 1
       } else {
-        minutes_open = 0
+        draw_heading(edit frame, hour, block, opened, minute)
+        opened = minute + 1
       }
     }
   }
@@ -91,25 +90,27 @@ fn draw_legend(edit frame: Frame, app: App, block: Block) {
   )
 }
 
-// One minute of a band's top row, which spells the block's name from where it opens. An overload
-// takes the place of the name.
-fn draw_heading(
-  edit frame: Frame,
-  hour: Forecast,
-  block: Block,
-  minute: Minute,
-  minutes_open: Int,
-) {
-  (column, width, top) =
-    (column_of(frame, hour, minute), minute_width(frame), band_of(frame, block).0)
-  excess = hour.excess(block, minute)
-  if excess > 0 {
-    mark: Text = if excess <= 9 { "{excess}" } else { "+" }
-    return frame.put(column, top, mark.pad_start(width), styles.alarm)
+// A band's top row, which has each minute's overload. The block's name goes in the first gap that
+// has room for all of it and a space, since a part of one name can spell another.
+fn draw_heading(edit frame: Frame, hour: Forecast, block: Block, opened: Minute, closed: Minute) {
+  (column, top) = (column_of(frame, hour, opened), band_of(frame, block).0)
+  var marks = ""
+  for minute in opened..closed {
+    marks.add(excess_mark(hour.excess(block, minute)).pad_start(minute_width(frame)))
   }
 
-  letters = block.title.pad_end(horizon_minutes * width)[minutes_open * width..][..width]
-  frame.put(column, top, letters, styles.muted)
+  frame.put(column, top, marks, styles.alarm)
+  if marks.find_bytes(" ".repeat(block.title.size + 1)) is some(gap) {
+    frame.put(column + gap, top, block.title, styles.muted)
+  }
+}
+
+fn excess_mark(excess: Int) -> Text {
+  match excess {
+    0 => " "
+    1..=9 => "{excess}"
+    else => "+"
+  }
 }
 
 fn draw_bar(edit frame: Frame, hour: Forecast, block: Block, minute: Minute, is_at_cursor: Bool) {

@@ -455,6 +455,11 @@ test "a block's name isn't cut down to another block's" {
   expect not screen.lines()[2].contains("NORTHALL")
 }
 
+test "a block that opens overloaded is named once there's room" {
+  var desk = Desk()
+  expect desk.press("....{right}GGG").lines()[4].contains("11WL   221   1")
+}
+
 // Each word in the chart, with the sector whose row it's on and the column where it starts.
 fn chart_words(screen: Str) -> List<(Sector, Size, Text)> {
   var words = List<(Sector, Size, Text)>()
