@@ -494,3 +494,10 @@ test "every word in the chart is the whole name of the block below it" {
 
   expect names.size >= 3
 }
+
+test "the advice doesn't say to cancel a change that x can't reach" {
+  var desk = Desk()
+  advised = line_of(desk.press("a\rG\r"), "Advice")
+  expect desk.press("x").contains("Canceled the change at 06:36.")
+  expect advised.ends_with("Press a and Enter to drop the change at 06:10. Decide NOW.")
+}
