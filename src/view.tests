@@ -501,3 +501,22 @@ test "the advice doesn't say to cancel a change that x can't reach" {
   expect desk.press("x").contains("Canceled the change at 06:36.")
   expect advised.ends_with("Press a and Enter to drop the change at 06:10. Decide NOW.")
 }
+
+test "doing what the advice says removes an unwanted change and no other, wherever it is" {
+  var drops = 0
+  (exercise, staff) = each((1, 2), (1, 4), (2, 3), (3, 6))
+  for ahead in 10..60 by 3 {
+    var desk = Desk(u32(exercise), staff)
+    desk.app.move_cursor(ahead)
+    (action, some(time)) =
+      line_of(desk.press("a\rG\r"), "Advice").cut_text(" the change at ") else continue
+    wanted = desk.app.watch.advised.booked
+    _ = desk.press(if action.ends_with("Cancel") { "x" } else { "a\r" })
+    booked = desk.app.watch.schedule.booked
+    expect wanted.all(change => booked.has(change))
+    expect not booked.any(change => time.starts_with(minute_text(change.at)))
+    drops += 1
+  }
+
+  expect drops > 0
+}
