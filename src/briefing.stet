@@ -115,7 +115,10 @@ fn next_step(watch: Watch) -> Text {
   added = advised.first_where(change => not booked.has(change))
   if booked.first_where(change => not advised.has(change)) is some(dropped) {
     (time, decide) = (minute_text(dropped.at), deadline(watch, dropped))
-    later = added else return "Cancel the change at {time}. {decide}"
+
+    // The key that cancels can reach only the last change.
+    remove = if booked.last() == dropped { "Cancel" } else { "Press a and Enter to drop" }
+    later = added else return "{remove} the change at {time}. {decide}"
     if dropped.at <= later.at { return "Replace {time} with {change_text(later)}. {decide}" }
   }
 
