@@ -200,6 +200,9 @@ pub fn Schedule.cancel_last(edit self) -> Change? {
 // Returns false if a controller who would leave is working now, or is needed for a coming change.
 pub fn Schedule.set_staff(edit self, staff: Staff) -> Bool {
   claim @staff == if result { staff } else { old @staff }
+  claim result
+    == (max(@open.controllers(), @committed().controllers()) <= staff
+      and every change in @booked { change.grouping.controllers() <= staff })
   claim if staff >= old @staff { result }
 
   // Nothing is called off to let someone go.
@@ -215,7 +218,7 @@ pub fn Schedule.set_staff(edit self, staff: Staff) -> Bool {
 
 // Moves on by a minute, which may finish a handover or begin one.
 pub fn Schedule.advance(edit self) {
-  claim @now == old @now + 1
+  claim @now == old @now + 1 and @staff == old @staff
 
   // No change is lost, and none comes early or late.
   claim every minute: Minute {

@@ -30,6 +30,8 @@ pub type Watch {
   claim gives_notice(@advised, @schedule)
 
 pub fn Watch.new(exercise: Exercise, staff: Staff) -> Watch {
+  claim result.schedule.staff == staff
+
   var known = Traffic.new(), updates = List<Update>()
   for minute in first_minute - warm_up_minutes..=first_minute {
     updates = latest(updates + feed.receive(edit known, exercise, minute))
@@ -52,7 +54,7 @@ pub fn Watch.now(self) -> Minute { @schedule.now }
 
 pub fn Watch.advance(edit self) {
   // However the traffic and the advice change, nothing is scheduled unless the manager books it.
-  claim @now() == (old self).now() + 1
+  claim @now() == (old self).now() + 1 and @schedule.staff == old @schedule.staff
   claim every minute: Minute {
     if minute >= @now() {
       @schedule.grouping_at(minute) == (old @schedule).grouping_at(minute)
@@ -67,6 +69,12 @@ pub fn Watch.advance(edit self) {
 
 // Returns false if the schedule needs more controllers than that.
 pub fn Watch.set_staff(edit self, staff: Staff) -> Bool {
+  claim @schedule.staff == if result { staff } else { old @schedule.staff }
+  claim @traffic == old @traffic and @now() == (old self).now()
+  claim every minute: Minute {
+    @schedule.grouping_at(minute) == (old @schedule).grouping_at(minute)
+  }
+
   is_set = @schedule.set_staff(staff)
   @advised = recommend(@forecast, @schedule)
   is_set
@@ -79,6 +87,16 @@ pub type Proposal = advice | change(Change)
 pub fn Watch.preview(self, proposal: Proposal) -> Schedule? {
   claim if result is some(plan) { gives_notice(plan, @schedule) }
 
+  // The manager is shown what they asked for.
+  claim if proposal is :advice { result == @advised }
+  claim if proposal is :change(Change { at, grouping }) {
+    if result is some(plan) {
+      plan.grouping_at(max(at, @schedule.earliest())) == grouping
+    } else {
+      grouping.controllers() > @schedule.staff
+    }
+  }
+
   match proposal {
     :advice => @advised
     :change(change) => @schedule.with_change(change.at, change.grouping)
@@ -87,7 +105,7 @@ pub fn Watch.preview(self, proposal: Proposal) -> Schedule? {
 
 // Returns false if there aren't enough controllers for the proposal.
 pub fn Watch.book(edit self, proposal: Proposal) -> Bool {
-  claim gives_notice(@schedule, old @schedule)
+  claim gives_notice(@schedule, old @schedule) and @traffic == old @traffic
 
   // What's booked is just what was previewed.
   claim @schedule == ((old self).preview(proposal) else old @schedule)
@@ -98,7 +116,10 @@ pub fn Watch.book(edit self, proposal: Proposal) -> Bool {
 }
 
 pub fn Watch.cancel_last(edit self) -> Change? {
-  claim gives_notice(@schedule, old @schedule)
+  claim gives_notice(@schedule, old @schedule) and @traffic == old @traffic
+  claim result == (old @schedule).booked.last()
+  claim (old @schedule).booked
+    == if result is some(last) { @schedule.booked + [last] } else { @schedule.booked }
 
   canceled = @schedule.cancel_last()
   @advised = recommend(@forecast, @schedule)
