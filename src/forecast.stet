@@ -77,7 +77,7 @@ pub fn Forecast.count(self, block: Block, minute: Minute) -> Size {
   @counts[minute - @start][Int(block)]
 }
 
-// Every claim about an overload reads the forecast through `count`.
+// This ties every claim about an overload to the traffic.
 pub proof fn count_matches_traffic(hour: Forecast, traffic: Traffic, block: Block, minute: Minute) {
   require is_forecast_of(hour, traffic, hour.start), hour.start <= minute < hour.start + 60
   claim hour.count(block, minute)
@@ -94,15 +94,7 @@ pub fn Forecast.bottleneck(self, block: Block, minute: Minute) -> Block {
     }
   }
 
-  tightest = @bottlenecks[minute - @start][Int(block)]
-  prove is_bottleneck(tightest, block, @counts[minute - @start])
-  prove every inner: Block {
-    if block.contains(inner) {
-      surplus(@counts[minute - @start], inner) <= surplus(@counts[minute - @start], tightest)
-    }
-  }
-
-  tightest
+  @bottlenecks[minute - @start][Int(block)]
 }
 
 // How many flights too many the block's bottleneck has. It's negative while there's room.

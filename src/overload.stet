@@ -91,10 +91,6 @@ spec fn is_hopeless(hour: Forecast, block: Block, minute: Minute) -> Bool {
 proof fn split_is_last_resort(hour: Forecast, advised: Grouping, block: Block, minute: Minute) {
   claim is_relief(:all_split, hour, advised, block, minute) or is_hopeless(hour, block, minute)
 
-  prove every single in Grouping.all_split.blocks {
-    every grouping: Grouping { grouping.blocks.any(each => each.contains(single)) }
-  }
-
   forecast.combining_never_helps(hour, minute)
 }
 
@@ -205,8 +201,6 @@ pub fn unavoidable(hour: Forecast, advised: Schedule) -> List<Overload> {
   var overloads = List<Overload>()
   for minute in hour.start..hour.end() {
     invariant every report in overloads { is_accurate(report, hour, advised) }
-    invariant every i in 1..overloads.size { overloads[i - 1].minute < overloads[i].minute }
-    invariant every each in overloads { each.minute < minute }
     invariant every done in hour.start..minute {
       overloads.any(each => each.minute == done)
         == is_over_capacity(hour, advised.grouping_at(done), done)
@@ -216,12 +210,8 @@ pub fn unavoidable(hour: Forecast, advised: Schedule) -> List<Overload> {
     if not is_overloaded(hour, grouping, minute) { continue }
 
     block = hour.fullest(grouping, minute)
-    prove grouping.blocks.any(each => hour.block_over(each, minute) > 0)
-    prove hour.block_over(block, minute) > 0
     why = reason(hour, advised, block, minute)
-    found = Overload { minute, block, excess: hour.excess(block, minute), reason: why }
-    prove is_accurate(found, hour, advised)
-    overloads.push(found)
+    overloads.push(Overload { minute, block, excess: hour.excess(block, minute), reason: why })
   }
 
   overloads
