@@ -3,8 +3,9 @@
 ## Open questions
 - The spec gives no airspace, capacities or handover time. They are made up: six sectors, thirteen permitted groupings, and ten minutes for a handover. Should a trainer be able to load their own?
 - "The staff available" is read as one number, which holds for the whole hour until the manager changes it. Is a roster with breaks wanted?
-- "Occupancy" is read as the flights that are in a block at any time during a minute, and it's the only measure of workload.
+- "Occupancy" is read as the flights that are in a block at any time during a minute, and it's the only measure of workload. So a few overloaded minutes never have too many flights at the same instant. Should it be the most at any one time instead?
 - A combined block has a higher capacity than its parts. So that combining can't hide an overload, each part keeps its own capacity too: 11 flights in SL are one too many, even as part of SOUTH. Is that right, or should only the combined figure count?
+- `x` cancels only the last change, and an earlier one goes by being replaced. Is a key wanted that cancels the change at the cursor?
 
 ## Rules that must always hold
 1. A flight counts in a sector just when its route is inside it, whether it came in from the side, by climbing or by descending.
@@ -25,6 +26,8 @@
 - The reason for an overload is about the block that's named. "Needs 3 controllers" is the fewest who could clear its airspace in that minute without moving the overload elsewhere.
 - Only one handover runs at a time, so changes are at least ten minutes apart. Once a handover has begun, its change can't be canceled.
 - Scheduling a grouping replaces any scheduled change that's less than ten minutes from it. Scheduling the advice replaces them all. A preview says which would go.
+- A list of changes that's too long for its two rows ends in an ellipsis. The chart still draws them all.
+- Only the two latest updates are shown, even if a minute has more.
 - Nothing is scheduled unless the manager presses Enter.
 - Staff can't be reduced below what the open grouping or a scheduled one needs.
 - The clock is held during a preview, and while the flight list or the help is open.

@@ -37,7 +37,7 @@ This is the first exercise after `a` and Enter have scheduled the advice, and `p
  p peak  f flights  g grouping  a advice  space pause  ? help  q quit
 ```
 
-West, North and South each have a high and a low sector. A band is one controller's block, and a digit above a bar is how many flights too many it has. `▒` is a handover, `!` an overload that the advice would clear, and `X` one that it can't.
+West, North and South each have a high and a low sector. A band is one controller's block, and a digit above a bar is how many flights too many it has. Each part of a block keeps its own capacity, so "SOUTH has 13 flights (SL +1)" is an overload. `▒` is a handover, `!` an overload that the advice would clear, and `X` one that it can't.
 
 | Key | What it does |
 |-|-|
@@ -48,7 +48,7 @@ West, North and South each have a high and a low sector. A band is one controlle
 | `g` `G` | Preview the next or the previous grouping, from the cursor. `[` and `]` move its start |
 | `a` | Preview the advice |
 | Enter, Esc | Schedule the preview, or go back |
-| `x` | Cancel the last scheduled change |
+| `x` | Cancel the scheduled change that comes last |
 | `+` `-` | Change the staff available |
 | Space, `n` | Pause, or step one minute |
 | `?`, `q` | Show help, or quit |
@@ -59,20 +59,21 @@ These are about calls that return.
 - A block's count for a minute is the number of known flights that are in any of its sectors in that minute, each counted once. The same flights are picked for its list. The forecast and the advice always match the known traffic.
 - Every permitted grouping gives each sector to exactly one controller.
 - No recommendation, preview or schedule needs more controllers than are available. Recommending, scheduling or canceling never alters what's worked before a handover could finish, and handovers never overlap.
-- Every filing, amendment and cancellation that the feed announces is applied to the traffic. Nothing else changes it, except that a flight is forgotten once it can no longer count.
-- A scheduled grouping is worked from the minute that was asked for, or from the earliest that a handover allows. It displaces the changes that are less than a handover from it, and the others keep their effect. Canceling removes only the last change. Neither the clock nor a change of staff alters what's scheduled.
+- Every filing, amendment and cancellation that the feed announces is applied to the traffic. The feed changes nothing else, except that a flight is forgotten once it can no longer count.
+- A scheduled grouping is worked from the minute that was asked for, or from the earliest that a handover allows. It displaces the changes that are less than a handover from it, and the others keep their effect. Canceling removes only the last change. Neither the clock nor a change of staff alters what's scheduled. Fewer staff are refused just when the open grouping or a coming one needs more.
 - Nothing that could be scheduled has fewer flight-minutes over capacity than the advice, whatever is open, booked or being handed over. That includes the present schedule. This is about the hour as it's forecast, and not about later updates or the hour after.
+- Giving a controller more airspace never lessens their overload, and a single sector with too many flights is always reported as unavoidable.
 - An overloaded minute is never judged clear. It's judged unavoidable just when the advice leaves it overloaded too, which is always so if it's less than a handover away, or if no grouping for the staff clears it.
-- The minutes that are reported as unavoidable are just those that the advice leaves overloaded, each once. Each has a true reason, with the fewest controllers that it would take if staff is what's lacking, and names the block that's furthest over capacity, and by how much. None is worse than the one that's picked as the worst.
+- The minutes that are reported as unavoidable are just those that the advice leaves overloaded, each once. Each names the block that's furthest over capacity, and by how much. Its reason is true of that block, with the fewest controllers that it would take in that minute if staff is what's lacking. None is worse than the one that's picked as the worst.
 
 The proofs stop at these values. Turning them into words and marks on the screen is only tested. They also take the made-up sectors, blocks, capacities and handover time as given.
 
 ## What's only tested
 - That the Overload row and the Unavoidable line show those values. They're compared with a plain model on every page, through a rush in six exercises, after random keys, and on terminals down to 27 by 12 and 77 by 2.
-- The advice's choice among plans with equal overload, and the words that describe it.
+- The advice's choice among plans with equal overload, and the words that describe it, including how much it leaves of the selected block's overload.
 - That a change which would change nothing is dropped from the schedule.
 - The peaks, the list of flights as it's drawn, and the place and manner of each entry and exit.
-- The made-up flights, and that an update's news describes its new route and leaves the past alone.
+- The made-up flights, that an update's news describes its new route and leaves the past alone, and that the clock changes the traffic only through the feed.
 - The keys, all else that's drawn, and that a whole day runs without a panic.
 
 ## What's checked at run time
