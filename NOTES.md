@@ -5,6 +5,7 @@
 - "The staff available" is read as one number, which holds for the whole hour until the manager changes it. Is a roster with breaks wanted?
 - "Occupancy" is read as the flights that are in a block at any time during a minute, and it's the only measure of workload. So a few overloaded minutes never have too many flights at the same instant. Should it be the most at any one time instead?
 - A combined block has a higher capacity than its parts. So that combining can't hide an overload, each part keeps its own capacity too: 11 flights in SL are one too many, even as part of SOUTH. Is that right, or should only the combined figure count?
+- "Unavoidable" is read as what the best plan for the hour leaves. In exercise 1 with two staff that's 28 minutes, though a preview of WEST/EAST clears 3 of them, at a greater cost in others. Should it count only the minutes that no plan clears?
 - `x` cancels only the last change, and an earlier one goes by being replaced. Is a key wanted that cancels the change at the cursor?
 
 ## Rules that must always hold
