@@ -46,6 +46,12 @@ claim every point: Point {
     }
 }
 
+pub table Airport | title: Str | point: Point {
+  westport        | "Westport" | Point { east: 40, north: 70, level: 0 }
+  norham          | "Norham"   | Point { east: 180, north: 125, level: 0 }
+  sutton          | "Sutton"   | Point { east: 170, north: 35, level: 0 }
+}
+
 // What one controller works: the sectors from `first` to `last`. It's overloaded in any minute when
 // it, or any block that it contains, has more than its `capacity` of flights.
 pub table Block | title: Str  | first: Sector | last: Sector | capacity: Int {

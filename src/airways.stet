@@ -1,6 +1,6 @@
 // The made-up airways, and how busy each one is as an exercise goes on.
 import random
-import ./airspace { Point }
+import ./airspace { Airport, Point }
 import ./clock { Minute, Second }
 import ./route { Fix, Route }
 
@@ -12,9 +12,9 @@ const cruise = 450
 
 fn at(east: Int, north: Int, level: Int = cruise) -> Point { Point { east, north, level } }
 
-const westport = at(40, 70, 0)
-const norham = at(180, 125, 0)
-const sutton = at(170, 35, 0)
+const westport = Airport.westport.point
+const norham = Airport.norham.point
+const sutton = Airport.sutton.point
 
 // Each rush favors one of these.
 type Source = overflights | westport | norham | sutton

@@ -14,6 +14,19 @@ pub fn Route.span(self) -> Span {
   Span { start: @fixes[0].time, end: @fixes[@fixes.size - 1].time }
 }
 
+// The two pass the same points, and `later` is `minutes` behind at each.
+pub spec fn is_delayed(later: Route, route: Route, minutes: Int) -> Bool {
+  later.fixes.size == route.fixes.size and every i, fix in route.fixes {
+    later.fixes[i].point == fix.point and later.fixes[i].time == fix.time + minutes * 60
+  }
+}
+
+pub fn Route.delayed(self, minutes: Int) -> Route {
+  claim is_delayed(result, self, minutes)
+
+  Route { fixes: @fixes.map(fix => Fix { ..fix, time: fix.time + minutes * 60 }) }
+}
+
 // Whether a coordinate that goes from `from` to `to` during `leg` is in `extent` at `time`. Both
 // sides are multiplied by the leg's length, so nothing is rounded.
 spec fn is_in_extent(leg: Span, from: Int, to: Int, extent: Extent, time: Int) -> Bool {
