@@ -4,10 +4,11 @@ import random { Rng }
 import ./airways { Airway, Exercise, timed_route }
 import ./clock { Minute, minute_text }
 import ./route { Route }
-import ./traffic { Flight, Traffic }
+import ./traffic { Traffic }
 
-// `route` is the flight's whole new route, or none if it's canceled.
-pub data Update { minute: Minute, callsign: Text, news: Text, route: Route? }
+// `route` is the flight's whole new route without any hold, or none if it's canceled. `delay` is
+// how many minutes the update puts its start back.
+pub data Update { minute: Minute, callsign: Text, news: Text, route: Route?, delay: Size = 0 }
 
 // Most flights are filed this many minutes before they start, so the coming hour is mostly known.
 pub const filing_notice = 70
@@ -24,14 +25,30 @@ spec fn is_announced(updates: [Update], before: Traffic, callsign: Text, route: 
   latest.route == route
 }
 
+// A delay uses up the hold, a cancellation ends it, and any other update keeps it.
+spec fn hold_left(updates: [Update], before: Traffic, callsign: Text) -> Int {
+  claim result >= 0
+
+  last = updates.last() else return before.hold_of(callsign)
+  hold = hold_left(updates[..updates.size - 1], before, callsign)
+  if last.callsign != callsign { return hold }
+  if last.route is none { 0 } else { max(hold - last.delay, 0) }
+}
+
 // Applies this minute's updates to the traffic, and returns them.
 pub fn receive(edit traffic: Traffic, exercise: Exercise, now: Minute) -> List<Update> {
-  // Every update takes effect, and nothing else changes, except that finished flights go.
+  // Every update takes effect, and nothing else changes, except that flights go once they've really
+  // finished, which a held one does later than it filed.
   claim every callsign: Text {
     every route: Route {
       traffic.knows(callsign, route)
-        == (is_announced(result, old traffic, callsign, route) and route.span().end > now * 60)
+        == (is_announced(result, old traffic, callsign, route)
+          and route.span().end + hold_left(result, old traffic, callsign) * 60 > now * 60)
     }
+  }
+
+  claim every flight in traffic.flights {
+    flight.hold == hold_left(result, old traffic, flight.callsign)
   }
 
   updates = made_up_updates(traffic, exercise, now)
@@ -47,7 +64,15 @@ fn apply(edit traffic: Traffic, updates: [Update]) {
     }
   }
 
+  claim every callsign: Text {
+    traffic.hold_of(callsign) == hold_left(updates, old traffic, callsign)
+  }
+
   for done, update in updates {
+    invariant every callsign: Text {
+      traffic.hold_of(callsign) == hold_left(updates[..done], old traffic, callsign)
+    }
+
     invariant every callsign: Text {
       every route: Route {
         traffic.knows(callsign, route)
@@ -56,7 +81,7 @@ fn apply(edit traffic: Traffic, updates: [Update]) {
     }
 
     if update.route is some(new_route) {
-      traffic.file(update.callsign, new_route)
+      traffic.file(update.callsign, new_route, update.delay)
     } else {
       traffic.cancel(update.callsign)
     }
@@ -71,11 +96,25 @@ fn made_up_updates(traffic: Traffic, exercise: Exercise, now: Minute) -> List<Up
     }
   }
 
-  if rng.chance(amendment_chance) and rng.choice(traffic.flights) is some(flight) {
-    if amendment(edit rng, flight, now) is some(update) { updates.push(update) }
+  if rng.chance(amendment_chance) and rng.choice(amendable(traffic, now)) is some(position) {
+    flight = traffic.flights[position]
+    if amendment(edit rng, flight.callsign, flight.filed, now) is some(update) {
+      updates.push(update)
+    }
   }
 
   updates
+}
+
+// The positions of the flights that would still be known if nothing were held. One that lingers
+// only because of its hold mustn't be among them, or it would change which flight is picked.
+fn amendable(traffic: Traffic, now: Minute) -> List<Size> {
+  var positions = List<Size>()
+  for position, flight in traffic.flights {
+    if flight.filed.span().end > (now - 1) * 60 { positions.push(position) }
+  }
+
+  positions
 }
 
 fn new_flight(edit rng: Rng, airway: Airway, now: Minute) -> Update {
@@ -99,10 +138,10 @@ fn flight_number(airway: Airway, now: Minute) -> Int {
   1000 + ((now * Airway.all.size + Int(airway)) * 7919).floor_mod(9000)
 }
 
-fn amendment(edit rng: Rng, flight: Flight, now: Minute) -> Update? {
-  (callsign, start) = (flight.callsign, flight.route.span().start)
-  var points = flight.route.fixes.map(fix => fix.point)
-  next = try flight.route.fixes.find_where(fix => fix.time > now * 60)
+fn amendment(edit rng: Rng, callsign: Str, filed: Route, now: Minute) -> Update? {
+  start = filed.span().start
+  var points = filed.fixes.map(fix => fix.point)
+  next = try filed.fixes.find_where(fix => fix.time > now * 60)
   if next == 0 {
     if rng.chance(cancellation_chance) {
       return Update { minute: now, callsign, news: "canceled", route: none }
@@ -114,6 +153,7 @@ fn amendment(edit rng: Rng, flight: Flight, now: Minute) -> Update? {
       callsign,
       news: "delayed {delay} min",
       route: timed_route(start + delay * 60, points),
+      delay,
     }
   }
 

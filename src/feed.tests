@@ -1,5 +1,6 @@
 import ./airspace { Point }
 import ./route { Fix }
+import ./traffic { Holds }
 
 fn updates_of(exercise: Exercise, minutes: Int) -> List<Update> {
   var known = Traffic.new(), updates = List<Update>()
@@ -83,4 +84,58 @@ test "each update does to the traffic what its news says, and nothing else chang
   }
 
   expect kinds.keys().sorted() == ["canceled", "cleared", "delayed", "filed", "given"]
+}
+
+// Gives about one in ten of the departures a hold of any length that's allowed.
+fn random_holds(edit rng: Rng, known: Traffic, now: Minute) -> Holds {
+  var holds: Holds = Map()
+  for flight in known.flights {
+    hold = rng.below(21)
+    if rng.chance(0.1) and flight.allows(hold, now) { holds[flight.callsign] = hold }
+  }
+
+  holds
+}
+
+test "whatever is held, the updates are the same, and each flight is that far behind its route" {
+  exercise: Exercise = each(0, 1, 4_294_967_295)
+  var known = Traffic.new(), unheld = Traffic.new(), rng = random.new(exercise)
+  var filed = Map<Text, Route>(), holds = Map<Text, Int>(), met = Set<Text>()
+  for now in 0..360 {
+    before = routes_of(known)
+    updates = receive(edit known, exercise, now)
+    expect updates == receive(edit unheld, exercise, now)
+    for update in updates {
+      (callsign, words) = (update.callsign, update.news.words().list())
+      hold = holds.swap_remove(callsign) else 0
+      if hold > 0 { met.add(words[0]) }
+
+      _ = filed.swap_remove(callsign)
+      filed[callsign] = update.route else continue
+      delay = if words[0] == "delayed" { try words[1].to_int() } else { 0 }
+      holds[callsign] = max(hold - delay, 0)
+
+      // It hasn't changed where the held flight has really been.
+      earlier = before.get(callsign) else continue
+      for time in earlier.span().start..=now * 60 by 30 {
+        expect known.find(callsign)?.route.point_at(time) == earlier.point_at(time)
+      }
+    }
+
+    var flown = Map<Text, Route>()
+    for callsign, route in filed {
+      start = route.span().start + holds[callsign] * 60
+      moved = timed_route(start, route.fixes.map(fix => fix.point))
+      if moved.span().end > now * 60 { flown[callsign] = moved }
+    }
+
+    expect routes_of(known) == flown
+    filed.retain((callsign, _) => flown.has(callsign))
+
+    added = random_holds(edit rng, known, now)
+    known = try known.with_holds(added, now)
+    for callsign, hold in added { holds[callsign] = hold }
+  }
+
+  expect met.keys().sorted() == ["canceled", "cleared", "delayed", "given"]
 }

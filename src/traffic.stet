@@ -106,20 +106,34 @@ pub spec fn Traffic.knows(self, callsign: Text, route: Route) -> Bool {
   @flights.any(flight => flight.callsign == callsign and flight.filed == route)
 }
 
-// Adds a flight, or gives a new route to one that's already known.
-pub fn Traffic.file(edit self, callsign: Str, take route: Route) {
+// It's 0 for a flight that isn't known.
+pub spec fn Traffic.hold_of(self, callsign: Text) -> Int {
+  @flights.first_where(flight => flight.callsign == callsign)?.hold else 0
+}
+
+// Adds a flight, or gives a new route to one that's already known. If that route is an announced
+// `delay` of so many minutes, they come out of the hold.
+pub fn Traffic.file(edit self, callsign: Str, take route: Route, delay: Size = 0) {
+  claim every other: Text {
+    @hold_of(other) == max((old self).hold_of(other) - if other == callsign { delay } else { 0 }, 0)
+  }
+
   claim @flights.any(flight => flight.callsign == callsign and flight.filed == route)
   claim every flight in old @flights { flight.callsign == callsign or @flights.has(flight) }
   claim every flight in @flights {
     if flight.callsign == callsign { flight.filed == route } else { (old @flights).has(flight) }
   }
 
+  hold = max((@find(callsign)?.hold else 0) - delay, 0)
   @cancel(callsign)
-  @flights.push(Flight.new(callsign, route, 0))
+  @flights.push(Flight.new(callsign, route, hold))
 }
 
 pub fn Traffic.cancel(edit self, callsign: Str) {
   claim @flights == (old @flights).filter(flight => flight.callsign != callsign)
+  claim every other: Text {
+    @hold_of(other) == if other == callsign { 0 } else { (old self).hold_of(other) }
+  }
 
   @flights.retain(flight => flight.callsign != callsign)
 }
