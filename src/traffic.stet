@@ -206,6 +206,13 @@ pub fn Traffic.forget_finished(edit self, now: Minute) {
   @flights.retain(flight => flight.route.span().end > start)
 }
 
+// A minute, no earlier than `start`, from which none of the known flights counts anywhere.
+pub fn Traffic.empty_from(self, start: Minute) -> Minute {
+  claim result >= start and every flight in @flights { is_gone(flight.route, result) }
+
+  max(@flights.map(flight => flight.route.span().end.ceil_div(60)).max() else start, start)
+}
+
 pub fn Traffic.occupancy(self, block: Block, minute: Minute) -> Size {
   // A flight counts once, however many of the block's sectors it's in during the minute.
   claim result == @flights.count(flight => is_present(flight.route, block, minute))

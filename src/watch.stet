@@ -6,7 +6,7 @@ import ./clock { Minute }
 import ./feed { Update }
 import ./forecast { Forecast, is_forecast_of }
 import ./schedule { Change, Schedule, Staff, gives_notice }
-import ./traffic { Traffic }
+import ./traffic { Holds, Traffic, has_holds, moves_with_notice }
 
 const first_minute = 6 * 60
 
@@ -125,3 +125,23 @@ pub fn Watch.cancel_last(edit self) -> Change? {
   @advised = recommend(@forecast, @schedule)
   canceled
 }
+
+// The watch as it would be with these holds, or none if any of them isn't allowed.
+pub fn Watch.with_holds(self, holds: Holds) -> Watch? {
+  claim (result is not none) == @traffic.permits(holds, @now())
+  claim if result is some(held) {
+    has_holds(held.traffic, @traffic, holds) and moves_with_notice(held.traffic, @traffic, @now())
+  }
+
+  // Holds leave the schedule alone.
+  claim if result is some(held) {
+    held.schedule == @schedule and held.exercise == @exercise and held.updates == @updates
+  }
+
+  known = try @traffic.with_holds(holds, @now())
+  hour = Forecast.of(known, @now())
+  Watch { ..self, traffic: known, advised: recommend(hour, @schedule), forecast: hour }
+}
+
+// The flight-minutes over capacity that the advice leaves in the hour.
+pub fn Watch.advised_excess(self) -> Int { @forecast.total_excess(@advised) }

@@ -1,4 +1,7 @@
 import ./airspace { Block, Sector }
+import ./clock { second_text }
+import ./later
+import ./traffic { Hold }
 
 // The flight-minutes over capacity that are really worked in six hours.
 fn overload_worked(exercise: Exercise, staff: Staff, follows_advice: Bool) -> Int {
@@ -65,4 +68,72 @@ test "a change that lacks its controllers isn't booked" {
   var shift = Watch.new(1, 2)
   expect not shift.book(:change(Change { at: 380, grouping: :areas }))
   expect shift.schedule == Schedule.new(360, 2)
+}
+
+fn Watch.holding(self, holds: [(Text, Hold)]) -> Watch {
+  @with_holds(Map.of_pairs(holds)) else panic("the holds are allowed")
+}
+
+fn Watch.run_to(edit self, minute: Minute) {
+  while @now() < minute { @advance() }
+}
+
+// A flight's hold, and the times when it starts and ends.
+fn Watch.timing(self, callsign: Str) -> (Int, Text, Text) {
+  flight = @traffic.find(callsign) else panic("the flight is known")
+  (flight.hold, second_text(flight.take_off()), second_text(flight.route.span().end))
+}
+
+test "the advice follows a hold, and the schedule doesn't" {
+  var shift = Watch.new(1, 4)
+  expect shift.advised_excess() == 8
+  expect shift.holding([("KES4292", 5)]).advised_excess() == 6
+  expect shift.holding([("HRN4342", 5)]).advised_excess() == 13
+
+  _ = shift.book(:advice)
+  expect shift.holding([("HRN4342", 5)]).schedule == shift.schedule
+}
+
+test "a hold can push overload out of the hour and into later minutes" {
+  shift = Watch.new(18, 4)
+  held = shift.holding([("WRN7460", 5)])
+  expect (shift.advised_excess(), held.advised_excess()) == (26, 23)
+  expect (later.total_excess(shift.traffic, 360), later.total_excess(held.traffic, 360)) == (8, 13)
+}
+
+test "a cancellation ends a hold, and a delay uses it up" {
+  var shift = Watch.new(1, 4).holding([("HRN4342", 5), ("KES2607", 3), ("KES3084", 15)])
+  shift.run_to(363)
+  expect shift.traffic.find("HRN4342") is none
+
+  shift.run_to(364)
+  expect shift.timing("KES2607") is (0, "06:47:05", _)
+
+  shift.run_to(371)
+  expect shift.timing("KES3084") is (15, "06:35:05", _)
+  shift.run_to(372)
+  expect shift.timing("KES3084") is (5, "06:35:05", _)
+}
+
+test "a new route keeps the hold, and the flight counts until it really lands" {
+  set_time_limit(120s)
+  var unheld = Watch.new(1, 4), shift = unheld.holding([("TRN5925", 10)])
+  while shift.now() < 540 {
+    shift.advance()
+    unheld.advance()
+    expect shift.updates == unheld.updates
+    if shift.now() == 389 {
+      expect shift.updates.last() is some(update)
+        and (update.callsign, update.news) == ("TRN5925", "given a direct route")
+      expect shift.timing("TRN5925") == (10, "06:33:27", "07:07:21")
+      expect unheld.timing("TRN5925") == (0, "06:23:27", "06:57:21")
+    }
+
+    if shift.now() == 427 {
+      expect shift.traffic.flights_in(:west_low, 427).any(flight => flight.callsign == "TRN5925")
+      expect shift.forecast.count(:west_low, 427) == unheld.forecast.count(:west_low, 427) + 1
+    }
+  }
+
+  expect shift == unheld
 }
