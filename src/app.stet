@@ -3,10 +3,11 @@ import ./airspace { Block, Sector }
 import ./clock { Minute, minute_text }
 import ./peaks { Peak }
 import ./schedule { Change, Schedule, Staff }
+import ./traffic { Flight }
 import ./watch { Proposal, Watch }
 
 // What the middle of the screen shows.
-pub type Page = chart | flights | help
+pub type Page = chart | flights | departures | help
 
 // The selection is whichever block has `sector` at the minute `cursor`.
 pub type App {
@@ -58,7 +59,22 @@ pub fn App.select_next_peak(edit self) {
   (@cursor, @sector) = (peak.minute, peak.block.first)
 }
 
-pub fn App.list_flights(edit self) { (@page, @flight_row) = (:flights, 0) }
+// The key that opens a page also closes it.
+pub fn App.toggle_page(edit self, page: Page) {
+  (@page, @flight_row) = (if @page == page { :chart } else { page }, 0)
+}
+
+// The rows of the list that's open.
+pub fn App.listed_flights(self) -> List<Flight> {
+  known = @watch.traffic
+  match @page {
+    :flights => known.flights_in(@block(), @cursor).sorted_by(flight => flight.callsign)
+    :departures => known.flights
+      .filter(flight => flight.is_departing(@watch.now()))
+      .sorted_by(flight => (flight.take_off(), flight.callsign[..]))
+    :chart | :help => []
+  }
+}
 
 pub fn App.change_staff(edit self, step: Int) {
   @notice.clear()

@@ -14,7 +14,7 @@ const columns = [
 
 pub fn show(edit app: App) {
   (block, minute) = (app.block(), app.cursor)
-  flights = app.watch.traffic.flights_in(block, minute).sorted_by(flight => flight.callsign)
+  flights = app.listed_flights()
   title = "{flights.size.with_noun("flight", "flights")} in {block.title} at {minute_text(minute)}"
   ui.row(height: :fill, () => {
     ui.panel(title, width: :fixed(36), () => {

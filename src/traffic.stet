@@ -44,7 +44,12 @@ pub fn Flight.airport(self) -> Airport? {
 
 pub fn Flight.take_off(self) -> Second { @route.span().start }
 
-// The ticket's rule, in its own figures.
+// Whether it takes off from one of the airports, in the present minute or later.
+pub fn Flight.is_departing(self, now: Minute) -> Bool {
+  @airport() is not none and @take_off() >= Span.of_minute(now).start
+}
+
+// The figures are written out, so that a slip in a constant can't change the rule too.
 pub spec fn may_hold(flight: Flight, hold: Int, now: Int) -> Bool {
   first = flight.filed.fixes[0]
   (any airport: Airport { airport.point == first.point })

@@ -5,6 +5,7 @@ import ./app { App }
 import ./briefing
 import ./chart
 import ./clock { minute_text }
+import ./departures
 import ./flight_list
 import ./help
 import ./schedule { Schedule, handover_minutes }
@@ -21,10 +22,7 @@ pub fn show(edit app: App, pace: Duration) {
 
   cursor_keys(edit app)
   if app.page is :chart { chart_keys(edit app) } else { page_keys(edit app) }
-  if ui.is_pressed(:char('?'), help: "help") {
-    app.page = if app.page is :help { :chart } else { :help }
-  }
-
+  if ui.is_pressed(:char('?'), help: "help") { app.toggle_page(:help) }
   if ui.is_pressed(:char('q'), help: "quit") { ui.quit() }
 }
 
@@ -62,7 +60,13 @@ fn lay_out(edit app: App, columns: Size, rows: Size) {
 fn chart_keys(edit app: App) {
   if ui.is_pressed(:up) { app.select_above() }
   if ui.is_pressed(:down) { app.select_below() }
-  if ui.is_pressed(:char('f'), help: "flights") { app.list_flights() }
+  if ui.is_pressed(:char('f'), help: "flights") { app.toggle_page(:flights) }
+
+  // A preview's keys leave no room to list this one.
+  if ui.is_pressed(:char('d'), help: if app.preview is none { "holds" } else { "" }) {
+    app.toggle_page(:departures)
+  }
+
   if ui.is_pressed(:char('g'), help: "grouping") { app.preview_grouping(1) }
   if ui.is_pressed(:char('G')) { app.preview_grouping(-1) }
   if app.preview is none { watch_keys(edit app) } else { preview_keys(edit app) }
@@ -70,9 +74,8 @@ fn chart_keys(edit app: App) {
 
 fn page_keys(edit app: App) {
   if ui.is_pressed(:escape, help: "back") { app.page = :chart }
-  if ui.is_pressed(:char('f')) {
-    if app.page is :flights { app.page = :chart } else { app.list_flights() }
-  }
+  if ui.is_pressed(:char('f')) { app.toggle_page(:flights) }
+  if ui.is_pressed(:char('d')) { app.toggle_page(:departures) }
 }
 
 fn watch_keys(edit app: App) {
@@ -123,6 +126,7 @@ fn page(edit app: App, plan: Schedule) {
       ui.text("The chart needs a terminal of 80 by 24.")
     :chart => ui.canvas((edit frame) => chart.draw_bands(edit frame, app, plan))
     :flights => flight_list.show(edit app)
+    :departures => departures.show(edit app)
     :help => help.show()
   })
 }

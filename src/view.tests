@@ -178,7 +178,7 @@ test "every page's overload lines follow the traffic, from one rush to the next"
     var desk = Desk(u32(exercise), staff)
     for round in 0..10 {
       // Each page is seen with the schedule, and then with a preview.
-      for key in ["f", "?", "?", "G", "f", "?", "?", "a"] {
+      for key in ["f", "d", "?", "?", "G", "f", "d", "?", "?", "a"] {
         shown = overload_lines(desk.press(key))
         expect shown == desk.expected()
         summaries.add(shown.summary)
@@ -212,7 +212,7 @@ test "every page gives way to the overload lines on a small terminal" {
   set_time_limit(120s)
   var desk = Desk(staff: each(2, 4))
   for _ in 0..each(0, 41) { desk.app.advance() }
-  _ = desk.press(each("", "f", "?", "g"))
+  _ = desk.press(each("", "f", "d", "?", "g"))
   expected = desk.expected()
   for (columns, fewest_rows) in [
     (27, 12),
@@ -519,4 +519,39 @@ test "doing what the advice says removes an unwanted change and no other, wherev
   }
 
   expect drops > 0
+}
+
+// The rows of the Departures page that are in sight, with one space between their words.
+fn departure_rows(screen: Str) -> List<Text> {
+  screen.lines()
+    .filter_map(line => line.split_text("│").get(1))
+    .filter(row => row.contains(":"))
+    .map(row => row.trim_suffix("┃").words().list().join(" "))
+}
+
+test "d lists the departures by take-off time, and stops the clock" {
+  var desk = Desk()
+  screen = desk.press("d")
+  expect screen.contains("25 departures") and screen.contains("Unavoidable 6 min")
+  expect departure_rows(screen)[..3] == [
+    "KES6377 Westport 06:16:33 none",
+    "ALB1801 Westport 06:17:13 none",
+    "PFN3636 Norham 06:17:27 none",
+  ]
+  expect desk.wait_a_minute().contains("06:00 HELD")
+
+  desk.session.resize((80, 50))
+  rows = departure_rows(desk.screen())
+  expect rows.size == 25 and rows.map(row => "{row.words().list()[2]}").is_sorted()
+  expect desk.press(each("d", escape)).contains("▶ALL")
+}
+
+test "a departure is marked once it's too late to change, and listed through its take-off minute" {
+  var desk = Desk()
+  expect departure_rows(desk.press("nnnnnnd")).has("KES6377 Westport 06:16:33 none")
+
+  too_late = "KES6377 Westport 06:16:33 none too late to change"
+  expect departure_rows(desk.press("dnd")).has(too_late)
+  expect departure_rows(desk.press("dnnnnnnnnnd")).has(too_late)
+  expect not departure_rows(desk.press("dnd")).any(row => row.starts_with("KES6377"))
 }

@@ -1,0 +1,40 @@
+// The page of the flights that have yet to take off.
+import extra/term_ui as ui
+import ./app { App }
+import ./clock { second_text }
+import ./traffic { Flight }
+
+const columns = [
+  ui.TableColumn { title: "Flight", width: :fixed(9) },
+  ui.TableColumn { title: "Airport", width: :fixed(10) },
+  ui.TableColumn { title: "Take-off", width: :fixed(10) },
+  ui.TableColumn { title: "Hold", width: :fixed(8) },
+  ui.TableColumn { title: "" },
+]
+
+pub fn show(edit app: App) {
+  flights = app.listed_flights()
+  ui.panel(flights.size.with_noun("departure", "departures"), height: :fill, () => {
+    app.flight_row = ui.table_list(
+      "departures",
+      columns,
+      flights.size,
+      app.flight_row,
+      (row, column) => { ui.label(cell_text(app, flights[row], column)) },
+    )
+  })
+}
+
+fn cell_text(app: App, flight: Flight, column: Size) -> Text {
+  match column {
+    0 => flight.callsign
+    1 => flight.airport()?.title else panic("a departure has an airport")
+    2 => second_text(flight.take_off())
+    3 => if flight.hold == 0 { "none" } else { "{flight.hold} min" }
+    else => remark(app, flight)
+  }
+}
+
+fn remark(app: App, flight: Flight) -> Str {
+  if flight.can_be_held(app.watch.now()) { "" } else { "too late to change" }
+}
