@@ -1,26 +1,41 @@
 // The state of the display, and what the manager can do to it.
 import ./airspace { Block, Sector }
-import ./clock { Minute, minute_text }
+import ./clock { Minute, minute_text, second_text }
 import ./peaks { Peak }
 import ./schedule { Change, Schedule, Staff }
-import ./traffic { Flight }
+import ./traffic { Flight, Hold, Holds, hold_notice_minutes }
 import ./watch { Proposal, Watch }
 
 // What the middle of the screen shows.
 pub type Page = chart | flights | departures | help
+
+// `by_hand` is the flight whose hold the keys change. `outcome` is the watch as it would be with
+// the holds, which is both what's drawn and what Enter sets.
+pub data HoldPreview { holds: Holds, by_hand: Text, outcome: Watch }
+
+pub type Preview = schedule(Proposal) | holds(HoldPreview)
+
+const default_hold = 5
 
 // The selection is whichever block has `sector` at the minute `cursor`.
 pub type App {
   pub readonly watch: Watch,
   pub readonly cursor: Minute,
   pub readonly sector: Sector = :west_high,
-  pub readonly preview: Proposal? = none,
+  pub readonly preview: Preview? = none,
   pub page: Page = :chart,
   pub flight_row: Size = 0,
   pub is_paused: Bool = false,
   // What the last key did, or why it did nothing.
   pub notice: Text = "",
 }
+  // A preview of holds is never out of date.
+  claim if @preview is some(:holds(proposed)) {
+    @watch.with_holds(proposed.holds) == proposed.outcome
+  }
+
+  // Only the clock and Enter change the traffic.
+  claim every method except [advance, confirm_preview] { @watch.traffic == old @watch.traffic }
 
 pub fn App.new(take watch: Watch) -> App { App { cursor: watch.now(), watch } }
 
@@ -28,15 +43,21 @@ pub fn App.new(take watch: Watch) -> App { App { cursor: watch.now(), watch } }
 // Enter books it.
 pub fn App.is_held(self) -> Bool { @preview is not none or @page != :chart }
 
+// The watch that's drawn.
+pub fn App.shown(self) -> read Watch {
+  if @preview is some(:holds(proposed)) { proposed.outcome } else { @watch }
+}
+
 // The schedule that's drawn.
 pub fn App.plan(self) -> Schedule {
-  proposal = @preview else return @watch.schedule
+  some(:schedule(proposal)) = @preview else return @watch.schedule
   @watch.preview(proposal) else panic("only a grouping that has its controllers is previewed")
 }
 
 pub fn App.block(self) -> Block { @plan().grouping_at(@cursor).block_of(@sector) }
 
 pub fn App.advance(edit self) {
+  @close_preview()
   @watch.advance()
   @move_cursor(0)
 }
@@ -55,7 +76,7 @@ pub fn App.select_below(edit self) {
 }
 
 pub fn App.select_next_peak(edit self) {
-  peak = peaks.next_after(@watch.forecast, @plan(), Peak { minute: @cursor, block: @block() })
+  peak = peaks.next_after(@shown().forecast, @plan(), Peak { minute: @cursor, block: @block() })
   (@cursor, @sector) = (peak.minute, peak.block.first)
 }
 
@@ -66,7 +87,7 @@ pub fn App.toggle_page(edit self, page: Page) {
 
 // The rows of the list that's open.
 pub fn App.listed_flights(self) -> List<Flight> {
-  known = @watch.traffic
+  known = @shown().traffic
   match @page {
     :flights => known.flights_in(@block(), @cursor).sorted_by(flight => flight.callsign)
     :departures => known.flights
@@ -87,9 +108,9 @@ pub fn App.change_staff(edit self, step: Int) {
 }
 
 // An earlier "Scheduled." mustn't seem to be about this preview.
-fn App.open_preview(edit self, preview: Proposal) {
+fn App.open_preview(edit self, proposal: Proposal) {
   @notice.clear()
-  @preview = preview
+  @preview = :schedule(proposal)
 }
 
 pub fn App.preview_advice(edit self) { @open_preview(:advice) }
@@ -97,7 +118,7 @@ pub fn App.preview_advice(edit self) { @open_preview(:advice) }
 // Steps around the groupings that there are controllers for. The first step sets the change at the
 // cursor, which is then free to look around the rest of the preview.
 pub fn App.preview_grouping(edit self, step: Int) {
-  shown = if @preview is some(:change(change)) {
+  shown = if @preview is some(:schedule(:change(change))) {
     change
   } else {
     at = max(@cursor, @watch.schedule.earliest())
@@ -112,26 +133,86 @@ pub fn App.preview_grouping(edit self, step: Int) {
 
 // The change stops at the earliest minute that a handover allows, and at the end of the hour.
 pub fn App.move_previewed_change(edit self, minutes: Int) {
-  some(:change(change)) = @preview else return
+  some(:schedule(:change(change))) = @preview else return
   at = (change.at + minutes).clamp(@watch.schedule.earliest(), @watch.forecast.end() - 1)
   @open_preview(:change(Change { ..change, at }))
 }
 
-pub fn App.close_preview(edit self) { @preview = none }
+// Returns false, and changes nothing, if any of the holds isn't allowed.
+fn App.preview_holds(edit self, take holds: Holds, take by_hand: Text) -> Bool {
+  outcome = @watch.with_holds(holds) else return false
+  @notice.clear()
+  (@preview, @page) = (:holds(HoldPreview { holds, by_hand, outcome }), :chart)
+  true
+}
 
-pub fn App.book_preview(edit self) {
-  proposal = @preview else return
-  is_different = @plan().booked != @watch.schedule.booked
-  @notice = if is_different and @watch.book(proposal) {
-    "Scheduled."
-  } else {
-    "That changes nothing."
+fn App.preview_hold(edit self, callsign: Text, hold: Hold) -> Bool {
+  @preview_holds(Map.of_pairs([(callsign, hold)]), callsign)
+}
+
+pub fn App.hold_selected(edit self) {
+  listed = @listed_flights()
+  row = listed.get(@flight_row) else {
+    @notice = "There's no flight to hold."
+    return
   }
 
-  @close_preview()
+  // The row may show a previewed hold, and not the one that's set.
+  flight = copy (@watch.traffic.find(row.callsign) else panic("a preview has the same flights"))
+  if not @preview_hold(row.callsign, if flight.hold > 0 { flight.hold } else { default_hold }) {
+    @notice = refusal_text(flight, @watch.now())
+  }
+}
+
+// Why a flight can't be held, given that it can't.
+fn refusal_text(flight: Flight, now: Minute) -> Text {
+  time = second_text(flight.take_off())
+  why: Text = if flight.airport() is none {
+    "it comes from outside the airspace"
+  } else if not flight.is_departing(now) {
+    "it took off at {time}"
+  } else {
+    "take-off at {time} is under {hold_notice_minutes} min away"
+  }
+
+  what = if flight.hold > 0 { "'s hold can't be changed" } else { " can't be held" }
+  "{flight.callsign}{what}: {why}."
+}
+
+// The hold stops at the shortest and the longest that are allowed.
+pub fn App.move_previewed_hold(edit self, minutes: Int) {
+  some(:holds(HoldPreview { holds, by_hand: callsign, .. })) = @preview else return
+  if Hold.of(holds[callsign] + minutes) is some(hold) { _ = @preview_hold(callsign, hold) }
+}
+
+pub fn App.preview_release(edit self) {
+  some(:holds(HoldPreview { by_hand: callsign, .. })) = @preview else return
+  if not @preview_hold(callsign, 0) {
+    @notice = "It's too late to release it: a take-off needs {hold_notice_minutes} min notice."
+  }
+}
+
+pub fn App.close_preview(edit self) { @preview = none }
+
+pub fn App.confirm_preview(edit self) {
+  // What Enter sets is what was shown.
+  claim @watch.traffic == (old self).shown().traffic
+  claim if old @preview is some(:holds(_)) { @watch == (old self).shown() }
+
+  is_different = @plan().booked != @watch.schedule.booked
+  preview = @preview.take() else return
+  @notice = match preview {
+    :schedule(proposal) if is_different and @watch.book(proposal) => "Scheduled."
+    :holds(proposed) if proposed.outcome != @watch => {
+      @watch = proposed.outcome
+      if proposed.holds.all((_, hold) => hold == 0) { "Released." } else { "Held." }
+    }
+    else => "That changes nothing."
+  }
 }
 
 pub fn App.cancel_last(edit self) {
+  @close_preview()
   @notice = match (@watch.cancel_last(), @watch.schedule.handover) {
     (some(change), _) => "Canceled the change at {minute_text(change.at)}."
     (none, some(change)) =>

@@ -2,8 +2,9 @@
 import extra/term_ui as ui
 import extra/tui { Style }
 import ./airspace { Block, Grouping }
-import ./app { App }
-import ./clock { Minute, minute_text }
+import ./app { App, HoldPreview }
+import ./clock { Minute, minute_text, second_text }
+import ./later
 import ./overload { Reason }
 import ./schedule { Change, Schedule, handover_minutes }
 import ./styles
@@ -19,7 +20,11 @@ fn topic(title: Str, rows: Size, content: Str, style: Style = styles.plain) {
 
 pub fn show(app: App, plan: Schedule) {
   topic("At {minute_text(app.cursor)}", 1, selection_text(app))
-  if app.preview is some(proposal) { preview(app.watch, proposal, plan) } else { advice(app.watch) }
+  match app.preview {
+    none => advice(app.watch)
+    some(:schedule(proposal)) => preview(app.watch, proposal, plan)
+    some(:holds(proposed)) => hold_preview(app.watch, proposed)
+  }
 }
 
 fn advice(watch: Watch) {
@@ -32,6 +37,38 @@ fn preview(watch: Watch, proposal: Proposal, plan: Schedule) {
   topic("Would be", 2, replaced_text(watch.schedule, plan) + changes_text(plan), styles.preview)
   topic("PREVIEW", 1, proposal_text(watch, proposal), styles.preview)
   topic("", 1, comparison(watch, plan, "previewed"), styles.preview)
+}
+
+fn hold_preview(watch: Watch, proposed: HoldPreview) {
+  topic("PREVIEW", 2, holds_text(proposed), styles.preview)
+  outcome = proposed.outcome
+  figure("This hour", "with the advice", watch.advised_excess(), outcome.advised_excess())
+  figure(
+    "Later",
+    "in single sectors",
+    later.total_excess(watch.traffic, watch.now()),
+    later.total_excess(outcome.traffic, watch.now()),
+  )
+}
+
+fn figure(title: Str, basis: Str, before: Int, after: Int) {
+  text = "Flight-minutes over capacity {basis}: {before} to {after}"
+  if after > before {
+    topic(title, 1, "{text}, WORSE", styles.alarm)
+  } else {
+    topic(title, 1, text, styles.preview)
+  }
+}
+
+fn holds_text(proposed: HoldPreview) -> Text {
+  flight = proposed.outcome.traffic.find(proposed.by_hand) else panic("a previewed flight is known")
+  action: Text = if flight.hold == 0 {
+    "No hold for {flight.callsign}"
+  } else {
+    "Hold {flight.callsign} for {flight.hold} min"
+  }
+
+  "{action}, to take off at {second_text(flight.take_off())}.\n[ and ] change it, and 0 releases it."
 }
 
 // This is shown whatever else is on the screen, and no key dismisses it.
@@ -59,12 +96,12 @@ fn reason_text(reason: Reason) -> Text {
 
 // The block's own count can't explain its color if a part of it is fuller, so that part is named.
 fn selection_text(app: App) -> Text {
-  (hour, block, minute) = (app.watch.forecast, app.block(), app.cursor)
+  (hour, block, minute) = (app.shown().forecast, app.block(), app.cursor)
   count = "{block.title} has {hour.count(block, minute).with_noun("flight", "flights")}"
   (tightest, excess) = (hour.bottleneck(block, minute), hour.excess(block, minute))
   if excess > 0 {
     over = if tightest == block { ", {excess} too many" } else { " ({tightest.title} +{excess})" }
-    return "{count}{over}: {remedy_text(app.watch, block, minute)}"
+    return "{count}{over}: {remedy_text(app.shown(), block, minute)}"
   }
 
   room = "{count}, and can take {block.capacity}"

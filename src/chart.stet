@@ -36,7 +36,7 @@ fn band_of(frame: Frame, block: Block) -> (Int, Int) {
 }
 
 pub fn draw_axis(edit frame: Frame, app: App) {
-  hour = app.watch.forecast
+  hour = app.shown().forecast
   cursor = column_of(frame, hour, app.cursor)
   for minute in hour.start.round_up(10)..hour.end() by 10 {
     (column, label) = (column_of(frame, hour, minute), "▏{minute_text(minute)}")
@@ -51,7 +51,7 @@ pub fn draw_axis(edit frame: Frame, app: App) {
 }
 
 pub fn draw_bands(edit frame: Frame, app: App, plan: Schedule) {
-  hour = app.watch.forecast
+  hour = app.shown().forecast
   for block in plan.grouping_at(app.cursor).blocks { draw_legend(edit frame, app, block) }
 
   for block in Block.all {
@@ -69,7 +69,7 @@ pub fn draw_bands(edit frame: Frame, app: App, plan: Schedule) {
 
 // Brackets the sectors that are combined at the cursor's minute, and gives their count.
 fn draw_legend(edit frame: Frame, app: App, block: Block) {
-  hour = app.watch.forecast
+  hour = app.shown().forecast
   (top, rows) = band_of(frame, block)
   for sector in Sector.all.filter(each => block.has(each)) {
     frame.put(1, row_after(frame, Int(sector)), sector.code, styles.muted)

@@ -43,15 +43,15 @@ fn lay_out(edit app: App, columns: Size, rows: Size) {
   if has_timeline {
     ui.canvas(
       height: :fixed(1),
-      (edit frame) => chart.draw_staffing(edit frame, app.watch.forecast, plan),
+      (edit frame) => chart.draw_staffing(edit frame, app.shown().forecast, plan),
     )
   }
 
   ui.canvas(
     height: :fixed(min(wrapped_rows, rows / 2)),
-    (edit frame) => chart.draw_overloads(edit frame, app.watch, plan),
+    (edit frame) => chart.draw_overloads(edit frame, app.shown(), plan),
   )
-  briefing.unavoidable(app.watch, wrapped_rows)
+  briefing.unavoidable(app.shown(), wrapped_rows)
   briefing.show(app, plan)
   status_line(edit app)
   ui.row(padding: (1, 0), () => ui.key_help())
@@ -62,8 +62,8 @@ fn chart_keys(edit app: App) {
   if ui.is_pressed(:down) { app.select_below() }
   if ui.is_pressed(:char('f'), help: "flights") { app.toggle_page(:flights) }
 
-  // A preview's keys leave no room to list this one.
-  if ui.is_pressed(:char('d'), help: if app.preview is none { "holds" } else { "" }) {
+  // The keys for previewing a schedule leave no room to list this one.
+  if ui.is_pressed(:char('d'), help: if app.preview is some(:schedule(_)) { "" } else { "holds" }) {
     app.toggle_page(:departures)
   }
 
@@ -76,6 +76,7 @@ fn page_keys(edit app: App) {
   if ui.is_pressed(:escape, help: "back") { app.page = :chart }
   if ui.is_pressed(:char('f')) { app.toggle_page(:flights) }
   if ui.is_pressed(:char('d')) { app.toggle_page(:departures) }
+  if app.page is not :help and ui.is_pressed(:char('h'), help: "hold") { app.hold_selected() }
 }
 
 fn watch_keys(edit app: App) {
@@ -89,10 +90,21 @@ fn watch_keys(edit app: App) {
 
 fn preview_keys(edit app: App) {
   if ui.is_pressed(:char('a')) { app.preview_advice() }
+  if app.preview is some(:holds(_)) { hold_keys(edit app) } else { schedule_keys(edit app) }
+  if ui.is_pressed(:escape, help: "back") { app.close_preview() }
+}
+
+fn schedule_keys(edit app: App) {
   if ui.is_pressed(:char('[')) { app.move_previewed_change(-1) }
   if ui.is_pressed(:char(']')) { app.move_previewed_change(1) }
-  if ui.is_pressed(:enter, help: "schedule") { app.book_preview() }
-  if ui.is_pressed(:escape, help: "back") { app.close_preview() }
+  if ui.is_pressed(:enter, help: "schedule") { app.confirm_preview() }
+}
+
+fn hold_keys(edit app: App) {
+  if ui.is_pressed(:char('[')) { app.move_previewed_hold(-1) }
+  if ui.is_pressed(:char(']')) { app.move_previewed_hold(1) }
+  if ui.is_pressed(:char('0')) { app.preview_release() }
+  if ui.is_pressed(:enter, help: "set") { app.confirm_preview() }
 }
 
 fn cursor_keys(edit app: App) {
