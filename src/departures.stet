@@ -3,6 +3,7 @@ import extra/term_ui as ui
 import ./app { App }
 import ./clock { second_text }
 import ./traffic { Flight }
+import ./watch { Watch }
 
 const columns = [
   ui.TableColumn { title: "Flight", width: :fixed(9) },
@@ -36,5 +37,17 @@ fn cell_text(app: App, flight: Flight, column: Size) -> Text {
 }
 
 fn remark(app: App, flight: Flight) -> Str {
+  if app.preview is some(:holds(proposed)) and proposed.holds.has(flight.callsign) {
+    return "PREVIEW"
+  }
+
   if flight.can_be_held(app.watch.now()) { "" } else { "too late to change" }
+}
+
+// How many of the page's flights are held, and for how long in all. It's none if there aren't any.
+pub fn held_text(watch: Watch) -> Text? {
+  held =
+    watch.traffic.flights.filter(flight => flight.hold > 0 and flight.is_departing(watch.now()))
+  if held.is_empty() { return none }
+  "{held.size.with_noun("flight", "flights")} held for {held.sum(flight => flight.hold)} min"
 }

@@ -10,6 +10,7 @@ const columns = [
   ui.TableColumn { title: "Flight", width: :fixed(7) },
   ui.TableColumn { title: "Level", width: :fixed(5) },
   ui.TableColumn { title: "Sector" },
+  ui.TableColumn { title: "Hold", width: :fixed(10) },
 ]
 
 pub fn show(edit app: App) {
@@ -23,7 +24,9 @@ pub fn show(edit app: App) {
         columns,
         flights.size,
         app.flight_row,
-        (row, column) => { ui.label(cell_text(flights[row], minute, column)) },
+        (row, column) => {
+          ui.label(cell_text(flights[row], app.watch.now(), minute, column))
+        },
       )
     })
 
@@ -31,12 +34,22 @@ pub fn show(edit app: App) {
   })
 }
 
-fn cell_text(flight: Flight, minute: Minute, column: Size) -> Text {
+fn cell_text(flight: Flight, now: Minute, minute: Minute, column: Size) -> Text {
   during = Span.of_minute(minute).shared_with(flight.route.span())
   match column {
     0 => flight.callsign
     1 => level_text(flight.route.point_at(during.start).level)
-    else => sectors_text(flight.route, during)
+    2 => sectors_text(flight.route, during)
+    else => hold_text(flight, now)
+  }
+}
+
+fn hold_text(flight: Flight, now: Minute) -> Text {
+  match (flight.hold, flight.can_be_held(now)) {
+    (0, true) => "can hold"
+    (0, false) => "-"
+    (minutes, true) => "{minutes} min"
+    (minutes, false) => "{minutes} (fixed)"
   }
 }
 

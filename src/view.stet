@@ -34,7 +34,7 @@ fn lay_out(edit app: App, columns: Size, rows: Size) {
   spare_rows = rows - 2 * wrapped_rows
   has_timeline = columns >= chart.min_columns and spare_rows >= 3
 
-  if spare_rows >= 1 { header(app) }
+  if spare_rows >= 1 { header(app, columns) }
   if has_timeline {
     ui.canvas(height: :fixed(1), (edit frame) => chart.draw_axis(edit frame, app))
   }
@@ -115,15 +115,22 @@ fn cursor_keys(edit app: App) {
   if ui.is_pressed(:char('p'), help: "peak") { app.select_next_peak() }
 }
 
-fn header(app: App) {
-  plan = app.watch.schedule
+fn header(app: App, columns: Size) {
+  title = "{minute_text(app.watch.now())} {clock_state(app)}  Outlook #{app.watch.exercise}"
   ui.row(gap: 1, padding: (1, 0), style: Style { reverse: true }, () => {
-    ui.label("{minute_text(plan.now)} {clock_state(app)}  Outlook #{app.watch.exercise}")
+    ui.label(title)
     ui.spacer()
-    ui.label(
-      "{plan.open.controllers()} of {plan.staff} staff in use  Handover {handover_minutes} min"
-    )
+    ui.label(resources_text(app.watch, room: columns - title.size - 4))
   })
+}
+
+// At 80 columns no row is free for the holds, so the words that never change give way to them.
+fn resources_text(watch: Watch, room: Int) -> Text {
+  staff = "{watch.schedule.open.controllers()} of {watch.schedule.staff} staff"
+  usual = "{staff} in use  Handover {handover_minutes} min"
+  held = departures.held_text(watch) else return usual
+  ["{held}  {usual}", "{held}  {staff} in use"].first_where(text => text.size <= room)
+    else "{held}  {staff}"
 }
 
 fn clock_state(app: App) -> Str {

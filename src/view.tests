@@ -521,12 +521,15 @@ test "doing what the advice says removes an unwanted change and no other, wherev
   expect drops > 0
 }
 
-// The rows of the Departures page that are in sight, with one space between their words.
+// A table's row without its scroll bar, and with one space between its words.
+fn squeezed(row: Str) -> Text { row.trim_suffix("┃").words().list().join(" ") }
+
+// The rows of the Departures page that are in sight.
 fn departure_rows(screen: Str) -> List<Text> {
   screen.lines()
     .filter_map(line => line.split_text("│").get(1))
     .filter(row => row.contains(":"))
-    .map(row => row.trim_suffix("┃").words().list().join(" "))
+    .map(squeezed)
 }
 
 test "d lists the departures by take-off time, and stops the clock" {
@@ -663,4 +666,68 @@ test "a new preview takes the place of the open one" {
   _ = desk.press(each("a\r", "g\r"))
   expect desk.app.watch.traffic == Watch.new(1, 4).traffic
   expect not desk.app.watch.schedule.booked.is_empty()
+}
+
+test "every page counts the holds that are set, until their flights leave the Departures page" {
+  var desk = Desk()
+  expect not desk.hold("KES6377").lines()[0].contains("held")
+  expect desk.press("\r").lines()[0].ends_with("1 flight held for 5 min  1 of 4 staff in use")
+  for key in ["f", "d", "?", "?", "a", escape] {
+    expect desk.press(key).contains("1 flight held for 5 min")
+  }
+
+  expect desk.press("n".repeat(21)).contains("1 flight held for 5 min")
+  expect desk.press("n").lines()[0].ends_with("   1 of 4 staff in use  Handover 10 min")
+}
+
+test "the count of holds follows the updates" {
+  var desk = Desk()
+  for (callsign, keys) in [("HRN4342", ""), ("KES2607", "[["), ("KES3084", "]]]]]]]]]]")] {
+    _ = desk.hold(callsign)
+    _ = desk.press("{keys}\r")
+  }
+
+  expect desk.screen().contains("3 flights held for 23 min")
+  expect desk.press("nnn").contains("2 flights held for 18 min")
+  expect desk.press("n").contains("1 flight held for 15 min")
+  expect desk.press("nnnnnnnn").contains("1 flight held for 5 min")
+}
+
+test "the header has room for every departure's longest hold, and keeps what else fits" {
+  var desk = Desk(4_294_967_295)
+  for flight in copy desk.app.watch.traffic.flights {
+    if not flight.can_be_held(360) { continue }
+    _ = desk.hold(flight.callsign)
+    _ = desk.press("]".repeat(15) + "\r")
+  }
+
+  count = desk.app.watch.traffic.flights.count(flight => flight.hold == 20)
+  held = "{count} flights held for {count * 20} min"
+  header = desk.screen().lines()[0]
+  expect count >= 10
+    and header.contains("#4294967295  ")
+    and header.ends_with("{held}  1 of 4 staff")
+
+  desk.session.resize((120, 24))
+  expect desk.screen().contains("{held}  1 of 4 staff in use  Handover 10 min")
+}
+
+test "both lists show a previewed hold, and the peak's list says which flights can be held" {
+  var desk = Desk(size: (80, 50))
+  _ = desk.hold("HRN4342")
+  expect departure_rows(desk.press("d")).has("HRN4342 Westport 06:39:44 5 min PREVIEW")
+
+  rows = flight_rows(desk.press("d....{right}f")).map(squeezed)
+  for row in ["HRN4342 FL023 WL 5 min", "KES4292 FL000 WL can hold", "TRN1299 FL056 WL -"] {
+    expect rows.has(row)
+  }
+}
+
+test "the peak's list marks a hold that's too late to change" {
+  var desk = Desk()
+  _ = desk.hold("KES6377")
+  _ = desk.press("]".repeat(15) + "\r")
+  desk.session.resize((80, 70))
+  rows = flight_rows(desk.press("n".repeat(27) + ".f")).map(squeezed)
+  expect rows.any(row => row.starts_with("KES6377") and row.ends_with("WL 20 (fixed)"))
 }
