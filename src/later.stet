@@ -40,3 +40,25 @@ pub fn total_excess(traffic: Traffic, now: Minute) -> Int {
   for minute in start..traffic.empty_from(start) { total += sectors_excess(traffic, minute) }
   total
 }
+
+// No single sector is further over its capacity in any minute after the hour.
+pub spec fn adds_nothing(after: Traffic, before: Traffic, now: Int) -> Bool {
+  every minute: Minute {
+    every single: Block {
+      if minute >= now + 60 and single.first == single.last {
+        sector_over(after, single, minute) <= sector_over(before, single, minute)
+      }
+    }
+  }
+}
+
+pub fn is_no_worse(after: Traffic, before: Traffic, now: Minute) -> Bool {
+  claim result == adds_nothing(after, before, now)
+
+  start = now + horizon_minutes
+  every minute in start..after.empty_from(start) {
+    Grouping.all_split.blocks.all(single => {
+      sector_excess(after, single, minute) <= sector_excess(before, single, minute)
+    })
+  }
+}

@@ -89,7 +89,7 @@ fn Flight.touches(self, sector: Sector, minute: Minute) -> Bool {
   @stays[Int(sector)].any(stay => stay.overlaps(during))
 }
 
-fn Flight.is_in(self, block: Block, minute: Minute) -> Bool {
+pub fn Flight.is_in(self, block: Block, minute: Minute) -> Bool {
   claim result == is_present(@route, block, minute)
 
   Sector.all.any(sector => block.has(sector) and @touches(sector, minute))

@@ -1,0 +1,153 @@
+// Suggests holds for the overload that the advice leaves. Each step weighs every hold of every
+// departure, so the search keeps its own counts, and its answer is checked against the real ones.
+import arrays
+import ./airspace { Block, Grouping }
+import ./clock { Minute }
+import ./later { is_no_worse }
+import ./traffic { Flight, Holds, longest_hold }
+import ./watch { Watch }
+
+// One minute's flights in each block.
+type Counts = [Int; 12]
+
+// `track` has the flight's own counts, for each minute from `take_off`.
+data Departure { callsign: Text, hold: Int, take_off: Minute, track: List<Counts> }
+
+fn Departure.of(flight: Flight) -> Departure {
+  take_off = flight.take_off().floor_div(60)
+  track = List.filled_by(
+    flight.route.span().end.ceil_div(60) - take_off,
+    flown => arrays.map(Block.all, block => if flight.is_in(block, take_off + flown) {
+      1
+    } else {
+      0
+    }),
+  )
+  Departure { callsign: flight.callsign, hold: flight.hold, take_off, track }
+}
+
+// It's in no block before its track or after it.
+fn Departure.counts_at(self, minute: Minute) -> Counts {
+  @track.get(minute - @take_off) else [0; 12]
+}
+
+// A minute's counts, once the departure has been held for `added` more minutes.
+fn Departure.moved(self, counts: Counts, minute: Minute, added: Int) -> Counts {
+  (was, will_be) = (@counts_at(minute), @counts_at(minute - added))
+  arrays.map(Block.all, block => counts[Int(block)] - was[Int(block)] + will_be[Int(block)])
+}
+
+// `counts` has every minute from `now` that a hold could reach, and `advised` those of the hour.
+data Outlook { now: Minute, counts: List<Counts>, advised: List<Grouping> }
+
+fn Outlook.of(watch: Watch) -> Outlook {
+  (now, known) = (watch.now(), watch.traffic)
+  Outlook {
+    now,
+    counts: List.filled_by(
+      known.empty_from(now) + longest_hold - now,
+      ahead => arrays.map(Block.all, block => Int(known.occupancy(block, now + ahead))),
+    ),
+    advised: List.filled_by(
+      watch.forecast.counts.size,
+      ahead => watch.advised.grouping_at(now + ahead),
+    ),
+  }
+}
+
+// A block's excess is the largest of its own and its parts'.
+fn block_excess(counts: Counts, block: Block) -> Int {
+  var excess = 0
+  for inner in Block.all {
+    if block.contains(inner) { excess = max(excess, counts[Int(inner)] - inner.capacity) }
+  }
+
+  excess
+}
+
+// The flight-minutes that `added` more minutes of hold would remove from the hour. It's none if
+// they'd raise a single sector's excess in any minute after it.
+fn Outlook.relief(self, departure: Departure, added: Int) -> Int? {
+  var removed = 0
+  for minute in departure.take_off..departure.take_off + departure.track.size + added {
+    before = @counts[minute - @now]
+    after = departure.moved(before, minute, added)
+    if after == before { continue }
+
+    if @advised.get(minute - @now) is some(grouping) {
+      removed += grouping.blocks.sum(
+        block => block_excess(before, block) - block_excess(after, block)
+      )
+    } else if Grouping.all_split.blocks.any(
+      single => block_excess(after, single) > block_excess(before, single)
+    ) {
+      return none
+    }
+  }
+
+  removed
+}
+
+// `added` more minutes for the departure at `position` remove so many flight-minutes.
+data Step { position: Size, added: Int, removed: Int }
+
+// The most removed for each added minute wins, and then the fewest added.
+fn Step.beats(self, other: Step) -> Bool {
+  (@removed * other.added, other.added) > (other.removed * @added, @added)
+}
+
+// A tie goes to the earlier of the departures.
+fn Outlook.best_step(self, departures: [Departure]) -> Step? {
+  var best: Step? = none
+  for position, departure in departures {
+    for added in 1..=longest_hold - departure.hold {
+      step = Step { position, added, removed: @relief(departure, added) else continue }
+      if step.removed > 0 and (best.map(other => step.beats(other)) else true) { best = step }
+    }
+  }
+
+  best
+}
+
+fn search(watch: Watch) -> Holds {
+  var outlook = Outlook.of(watch), holds: Holds = Map()
+  var departures = watch.traffic.flights
+    .filter(flight => flight.can_be_held(watch.now()))
+    .map(flight => Departure.of(flight))
+  departures.sort_by(departure => departure.callsign[..])
+  while outlook.best_step(departures) is some(step) {
+    edit departure = departures[step.position]
+    for ahead, edit counts in outlook.counts {
+      counts = departure.moved(counts, watch.now() + ahead, step.added)
+    }
+
+    departure.take_off += step.added
+    departure.hold += step.added
+    holds[departure.callsign] = departure.hold
+  }
+
+  holds
+}
+
+// The holds lower the advice's overload in the hour, and add to no sector's after it.
+pub spec fn helps(held: Watch, watch: Watch) -> Bool {
+  held.forecast.flight_minutes_over(held.advised)
+      < watch.forecast.flight_minutes_over(watch.advised)
+    and later.adds_nothing(held.traffic, watch.traffic, watch.schedule.now)
+}
+
+// The new and longer holds to suggest, or none if no hold removes any overload.
+pub fn suggest(watch: Watch) -> Holds? {
+  claim if result is some(holds) { watch.with_holds(holds) is some(held) and helps(held, watch) }
+
+  holds = search(watch)
+  if holds.is_empty() { return none }
+
+  held = watch.with_holds(holds) else panic("the search suggested a hold that isn't allowed")
+  if held.advised_excess() >= watch.advised_excess()
+      or not is_no_worse(held.traffic, watch.traffic, watch.now()) {
+    panic("the search suggested holds that don't help")
+  }
+
+  holds
+}
