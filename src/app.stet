@@ -3,15 +3,16 @@ import ./airspace { Block, Sector }
 import ./clock { Minute, minute_text, second_text }
 import ./peaks { Peak }
 import ./schedule { Change, Schedule, Staff }
+import ./suggestion { helps, suggest }
 import ./traffic { Flight, Hold, Holds, hold_notice_minutes }
 import ./watch { Proposal, Watch }
 
 // What the middle of the screen shows.
 pub type Page = chart | flights | departures | help
 
-// `by_hand` is the flight whose hold the keys change. `outcome` is the watch as it would be with
-// the holds, which is both what's drawn and what Enter sets.
-pub data HoldPreview { holds: Holds, by_hand: Text, outcome: Watch }
+// `by_hand` is the flight whose hold the keys change, or none for a suggestion. `outcome` is the
+// watch as it would be with the holds, which is both what's drawn and what Enter sets.
+pub data HoldPreview { holds: Holds, by_hand: Text?, outcome: Watch }
 
 pub type Preview = schedule(Proposal) | holds(HoldPreview)
 
@@ -139,7 +140,7 @@ pub fn App.move_previewed_change(edit self, minutes: Int) {
 }
 
 // Returns false, and changes nothing, if any of the holds isn't allowed.
-fn App.preview_holds(edit self, take holds: Holds, take by_hand: Text) -> Bool {
+fn App.preview_holds(edit self, take holds: Holds, take by_hand: Text?) -> Bool {
   outcome = @watch.with_holds(holds) else return false
   @notice.clear()
   (@preview, @page) = (:holds(HoldPreview { holds, by_hand, outcome }), :chart)
@@ -148,6 +149,23 @@ fn App.preview_holds(edit self, take holds: Holds, take by_hand: Text) -> Bool {
 
 fn App.preview_hold(edit self, callsign: Text, hold: Hold) -> Bool {
   @preview_holds(Map.of_pairs([(callsign, hold)]), callsign)
+}
+
+pub fn App.preview_suggestion(edit self) {
+  claim identical(@preview, old @preview)
+    or @preview is some(:holds(proposed)) and helps(proposed.outcome, @watch)
+
+  holds = suggest(@watch) else {
+    @notice = if @watch.advised_excess() == 0 {
+      "No holds to suggest: the advice leaves no overload."
+    } else {
+      "No holds to suggest: none cuts the overload without adding to a later one."
+    }
+
+    return
+  }
+
+  if not @preview_holds(holds, none) { panic("suggested holds are allowed") }
 }
 
 pub fn App.hold_selected(edit self) {
@@ -181,12 +199,12 @@ fn refusal_text(flight: Flight, now: Minute) -> Text {
 
 // The hold stops at the shortest and the longest that are allowed.
 pub fn App.move_previewed_hold(edit self, minutes: Int) {
-  some(:holds(HoldPreview { holds, by_hand: callsign, .. })) = @preview else return
+  some(:holds(HoldPreview { holds, by_hand: some(callsign), .. })) = @preview else return
   if Hold.of(holds[callsign] + minutes) is some(hold) { _ = @preview_hold(callsign, hold) }
 }
 
 pub fn App.preview_release(edit self) {
-  some(:holds(HoldPreview { by_hand: callsign, .. })) = @preview else return
+  some(:holds(HoldPreview { by_hand: some(callsign), .. })) = @preview else return
   if not @preview_hold(callsign, 0) {
     @notice = "It's too late to release it: a take-off needs {hold_notice_minutes} min notice."
   }

@@ -8,6 +8,7 @@ import ./later
 import ./overload { Reason }
 import ./schedule { Change, Schedule, handover_minutes }
 import ./styles
+import ./traffic { Holds }
 import ./watch { Proposal, Watch }
 
 // Each topic has a fixed height, so that the chart doesn't jump as the words change.
@@ -61,7 +62,8 @@ fn figure(title: Str, basis: Str, before: Int, after: Int) {
 }
 
 fn holds_text(proposed: HoldPreview) -> Text {
-  flight = proposed.outcome.traffic.find(proposed.by_hand) else panic("a previewed flight is known")
+  callsign = proposed.by_hand else return suggestion_text(proposed.holds)
+  flight = proposed.outcome.traffic.find(callsign) else panic("a previewed flight is known")
   action: Text = if flight.hold == 0 {
     "No hold for {flight.callsign}"
   } else {
@@ -69,6 +71,18 @@ fn holds_text(proposed: HoldPreview) -> Text {
   }
 
   "{action}, to take off at {second_text(flight.take_off())}.\n[ and ] change it, and 0 releases it."
+}
+
+// At 80 columns the first row has room for three holds, and the second for four.
+fn suggestion_text(holds: Holds) -> Text {
+  var parts = holds.map((callsign, hold) => "{callsign} {hold} min").sorted()
+  if parts.size > 7 {
+    parts.truncate(5)
+    parts.push("and {holds.size - 5} more, which d lists")
+  }
+
+  if parts.size <= 3 { return "Hold {parts.join(", ")}." }
+  "Hold {parts[..3].join(", ")},\n{parts[3..].join(", ")}."
 }
 
 // This is shown whatever else is on the screen, and no key dismisses it.

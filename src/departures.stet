@@ -15,7 +15,8 @@ const columns = [
 
 pub fn show(edit app: App) {
   flights = app.listed_flights()
-  ui.panel(flights.size.with_noun("departure", "departures"), height: :fill, () => {
+  count = flights.size.with_noun("departure", "departures")
+  ui.panel("{count} (h holds one, and r on the chart suggests holds)", height: :fill, () => {
     app.flight_row = ui.table_list(
       "departures",
       columns,

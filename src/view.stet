@@ -69,6 +69,7 @@ fn chart_keys(edit app: App) {
 
   if ui.is_pressed(:char('g'), help: "grouping") { app.preview_grouping(1) }
   if ui.is_pressed(:char('G')) { app.preview_grouping(-1) }
+  if ui.is_pressed(:char('r')) { app.preview_suggestion() }
   if app.preview is none { watch_keys(edit app) } else { preview_keys(edit app) }
 }
 

@@ -731,3 +731,107 @@ test "the peak's list marks a hold that's too late to change" {
   rows = flight_rows(desk.press("n".repeat(27) + ".f")).map(squeezed)
   expect rows.any(row => row.starts_with("KES6377") and row.ends_with("WL 20 (fixed)"))
 }
+
+test "r previews the suggested holds, and Enter sets them and schedules nothing" {
+  var desk = Desk()
+  var screen = desk.press(each("r", "gr", "dhr", "r[]]0"))
+  expect wrapped_rows(screen, "PREVIEW", 13)
+    == ["Hold GUL1501 1 min, KES2607 3 min, KES4292 9 min,", "SKU7762 3 min."]
+  expect figures(screen) == ["8 to 0", "0 to 0"] and screen.contains("None this hour")
+  expect desk.app.watch == Watch.new(1, 4)
+
+  screen = desk.press("\r")
+  expect screen.contains("4 flights held for 16 min") and screen.contains("None this hour")
+  expect desk.app.watch.schedule == Schedule.new(360, 4)
+  expect desk.press("r").contains("No holds to suggest") and desk.app.preview is none
+}
+
+test "r leaves the overload that holds would only push past the hour" {
+  var desk = Desk(18)
+  var screen = desk.press("r")
+  expect screen.contains("Hold HRN6958 6 min, PFN5873 10 min, SKU6202 3 min.")
+  expect figures(screen) == ["26 to 8", "8 to 8"]
+
+  desk = Desk(4)
+  screen = desk.press("r")
+  expect screen.contains(
+    "No holds to suggest: none cuts the overload without adding to a later one."
+  )
+  expect screen.contains("27 advised.") and desk.app.preview is none
+}
+
+test "every suggested hold can be read at 80 by 24, however many there are" {
+  set_time_limit(120s)
+  var longest = 0
+  for (exercise, staff) in [(1, 1), (1, 2), (1, 3), (2, 1), (2, 2), (3, 2), (3, 3), (5, 2)] {
+    var desk = Desk(u32(exercise), staff), rows = Set<Text>()
+    screen = desk.press("r")
+    some(:holds(proposed)) = copy desk.app.preview else continue
+    expect not screen.contains("…")
+    longest = max(longest, proposed.holds.size)
+
+    var unnamed = 0
+    rows.extend(departure_rows(desk.press("d")))
+    for _ in desk.app.listed_flights() { rows.extend(departure_rows(desk.press(down))) }
+    for callsign, hold in proposed.holds {
+      expect rows.any(row => row.starts_with(callsign) and row.ends_with(" {hold} min PREVIEW"))
+      if not screen.contains("{callsign} {hold} min") { unnamed += 1 }
+    }
+
+    expect unnamed == 0 or screen.contains("and {unnamed} more, which d lists.")
+  }
+
+  expect longest > 9
+}
+
+// Single keys at random would seldom get as far as setting a hold.
+const hold_key_runs: [Str] = [
+  "dh",
+  "d{down}{down}{down}h",
+  "d{down.repeat(9)}h",
+  "fh",
+  "..f{down}h",
+  "r",
+  "a",
+  "g",
+  "[",
+  "]",
+  "]]]]]]]]",
+  "0",
+  "\r",
+  "\r",
+  "\r",
+  escape,
+  "n",
+  "nnnnn",
+]
+
+type HoldKeyChoices = List<u8> where it.size <= 60
+
+test "only Enter sets a hold, which is the one that was shown, and has ten minutes' notice" (
+  exercise: Exercise,
+  staff: Staff,
+  choices: HoldKeyChoices,
+) {
+  set_time_limit(120s)
+  var desk = Desk(exercise, staff)
+  for choice in choices {
+    keys = hold_key_runs[choice % hold_key_runs.size]
+    (before, shown) = (copy desk.app.watch, copy desk.app.shown().traffic)
+    is_enter = keys == "\r" and desk.app.page is :chart
+    expect overload_lines(desk.press(keys)) == desk.expected()
+
+    after = desk.app.watch
+    if after.now() == before.now() {
+      expect after.traffic == if is_enter { shown } else { before.traffic }
+    }
+
+    for flight in after.traffic.flights {
+      was = before.traffic.find(flight.callsign) else continue
+      expect is_enter or flight.hold <= was.hold
+      if is_enter and flight.route != was.route {
+        expect min(flight.take_off(), was.take_off()) >= before.now() * 60 + 600
+      }
+    }
+  }
+}

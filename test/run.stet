@@ -13,6 +13,9 @@ const steps: [(Str, Str)] = [
   ("\r", "Keep to the schedule."),
   ("nnnnnnnnnnnnnn", "(handing over)"),
   ("nnnnnnnnn", "3 of 4 staff in use"),
+  ("dh", "too late to change"),
+  ("dr", "Flight-minutes over capacity in single sectors"),
+  ("\r", " held for "),
 ]
 
 // Plays the program's output on `screen`, which is a terminal emulator, until that shows `text`.
