@@ -46,6 +46,7 @@
 - A suggestion is built one new or longer hold at a time, under the groupings advised before any preview. Each removes the most overload per added minute. Ties go to fewer added minutes, then the first callsign. None may raise a single sector's excess in any minute after the hour, compared with the holds taken before it.
 - A preview's "after" figure is for the advice as it would be with those holds, which may regroup.
 - A suggestion of more than seven holds names five, and the Departures page marks them all.
+- Enter, `[`, `]` and `r` work only on the chart. From a list, Esc goes back to the chart and keeps the preview.
 - A new preview replaces the one that's open, and starts from the holds that are set. If `h` is refused or `r` finds nothing, the open one stays.
 - The count of held flights is in the header. Where that's short of room, "Handover 10 min" gives way to it.
 - The count of held flights is of the holds that are set, even during a preview, and leaves out flights that took off before the present minute.

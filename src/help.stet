@@ -1,4 +1,4 @@
-// The page that explains the keys, the chart and the airspace.
+// The page that explains the keys, the chart, holds and the airspace.
 import extra/term_ui as ui
 import ./airspace { Grouping, Sector }
 import ./styles
@@ -10,6 +10,20 @@ const keys = """
   p    go to the next peak             Enter  schedule it; Esc goes back
   f    list the block's flights at ▼   x      cancel the last change
   + -  more or fewer controllers       Space  pause; n steps one minute
+  d    list the departures             h      in a list, preview a hold
+  r    preview suggested holds         [ ] 0  shorten, lengthen or release it
+  """
+
+const holds = """
+  A departure from Westport, Norham or Sutton can be held for 1 to 20 minutes
+  in all, which moves its whole route. A hold can be set, changed or released
+  only if both the old take-off and the new one are at least 10 minutes away.
+  In the list behind a peak, - can't be held, and (fixed) can't be changed.
+  On the chart, Enter sets the previewed holds, and Esc changes nothing.
+  A preview gives the overload before and after, for this hour and for later.
+  r picks the holds that remove the most overload for each minute of delay,
+  and never adds to a single sector's after the hour. d marks each of them.
+  An announced delay uses up a hold, and a new route or level keeps it.
   """
 
 const legend = """
@@ -32,6 +46,7 @@ pub fn show() {
   ui.panel("Help (↑ ↓ scroll)", height: :fill, padding: (1, 0), () => ui.scroll("help", () => {
     section("Keys", keys)
     section("The chart", legend)
+    section("Holds", holds)
     section("The airspace", map)
     section(
       "Sectors, in nautical miles from the southwest corner",

@@ -835,3 +835,13 @@ test "only Enter sets a hold, which is the one that was shown, and has ten minut
     }
   }
 }
+
+test "the help explains holds, and none of it is cut off at 80 columns" {
+  var desk = Desk(), seen = desk.press("?")
+  for key in ["list the departures", "preview a hold", "preview suggested holds"] {
+    expect seen.contains(key)
+  }
+
+  for _ in 0..60 { seen.add(desk.press(down)) }
+  expect seen.contains("can be held for 1 to 20 minutes") and not seen.contains("…")
+}
