@@ -4,7 +4,7 @@ import ./clock { Minute, minute_text, second_text }
 import ./peaks { Peak }
 import ./schedule { Change, Schedule, Staff }
 import ./suggestion { helps, suggest }
-import ./traffic { Flight, Hold, Holds, hold_notice_minutes }
+import ./traffic { Flight, Hold, Holds, hold_notice_minutes, moves_with_notice }
 import ./watch { Proposal, Watch }
 
 // What the middle of the screen shows.
@@ -213,6 +213,8 @@ pub fn App.preview_release(edit self) {
 pub fn App.close_preview(edit self) { @preview = none }
 
 pub fn App.confirm_preview(edit self) {
+  claim moves_with_notice(@watch.traffic, old @watch.traffic, @watch.now())
+
   // What Enter sets is what was shown.
   claim @watch.traffic == (old self).shown().traffic
   claim if old @preview is some(:holds(_)) { @watch == (old self).shown() }

@@ -16,6 +16,9 @@ const notice_time = 4s
 
 // `pace` is how long a minute of the exercise lasts.
 pub fn show(edit app: App, pace: Duration) {
+  // Only Enter confirms a preview, which is the one way to set a hold.
+  claim before App.confirm_preview(_) { last ui.is_pressed(key: :enter) returned true }
+
   if not app.is_paused and not app.is_held() and ui.every("minute", pace) { app.advance() }
 
   ui.with_size((columns, rows) => lay_out(edit app, columns, rows))
