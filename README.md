@@ -1,6 +1,6 @@
 # Airspace Workload Outlook
 
-A watch manager's training display, for a terminal of at least 80 by 24. It projects made-up flights through six sectors, draws the coming hour's occupancy, and recommends when to split or combine them with the staff available.
+A watch manager's training display, for a terminal of at least 80 by 24. It projects made-up flights through six sectors, draws the coming hour's occupancy, and recommends when to split or combine them with the staff available. Where no grouping is enough, departures can be held on the ground.
 
     stet build
     tmp/main
@@ -34,7 +34,7 @@ This is the first exercise after `a` and Enter have scheduled the advice, and `p
  Advice      Keep to the schedule.
              Flight-minutes over capacity: 8 scheduled, 8 advised.
  Scheduled.
- p peak  f flights  g grouping  a advice  space pause  ? help  q quit
+ p peak  f flights  d holds  g grouping  a advice  space pause  ? help  q quit
 ```
 
 West, North and South each have a high and a low sector. A band is one controller's block, and a digit above a bar is how many flights too many it has. Each part of a block keeps its own capacity, so "SOUTH has 13 flights (SL +1)" is an overload. `▒` is a handover, `!` an overload that the advice would clear, and `X` one that it can't.
@@ -47,11 +47,30 @@ West, North and South each have a high and a low sector. A band is one controlle
 | `f` | List the selected block's flights, with where and how each enters and leaves the sectors |
 | `g` `G` | Preview the next or the previous grouping, from the cursor. `[` and `]` move its start |
 | `a` | Preview the advice |
-| Enter, Esc | Schedule the preview, or go back |
+| `d` | List the departures |
+| `h` | In either list, preview a hold for the selected flight. `[` and `]` change it by a minute, and `0` releases it |
+| `r` | On the chart, preview the suggested holds |
+| Enter, Esc | Schedule the preview or set its holds, or go back |
 | `x` | Cancel the scheduled change that comes last |
 | `+` `-` | Change the staff available |
 | Space, `n` | Pause, or step one minute |
 | `?`, `q` | Show help, or quit |
+
+## Holds
+A flight that takes off from Westport, Norham or Sutton can be held for 1 to 20 minutes in all, which moves its whole route. A hold can be set, changed or released only if both the present take-off and the new one are at least ten minutes away. `d` marks the departures that are too late to change. In the list behind a peak, `-` is a flight that can't be held, and `(fixed)` a hold that can't be changed. The header counts the held flights on the Departures page, and their minutes.
+
+While holds are previewed, the chart, the lists and the Unavoidable line are as they would be with them. Two figures give the overload before and after, so a peak that's only pushed off the chart shows in the second. This is `h` on WRN7460 in exercise 18:
+
+```
+ PREVIEW     Hold WRN7460 for 5 min, to take off at 06:48:51.
+             [ and ] change it, and 0 releases it.
+ This hour   Flight-minutes over capacity with the advice: 26 to 23
+ Later       Flight-minutes over capacity in single sectors: 8 to 13, WORSE
+```
+
+`r` keeps taking the new or longer hold that removes the most overload for each added minute, until none removes any. It never takes one that adds to a single sector's overload after the hour. If there are too many to name, `d` marks them all.
+
+The feed's updates are the same whatever is held. An announced delay uses up the hold first, a new route or level keeps it, and a cancellation ends it.
 
 ## What's proved
 These are about calls that return.
@@ -59,33 +78,42 @@ These are about calls that return.
 - A block's count for a minute is the number of known flights that are in any of its sectors in that minute, each counted once. The same flights are picked for its list. The forecast and the advice always match the known traffic.
 - Every permitted grouping gives each sector to exactly one controller.
 - No recommendation, preview or schedule needs more controllers than are available. Recommending, scheduling or canceling never alters what's worked before a handover could finish, and handovers never overlap.
-- Every filing, amendment and cancellation that the feed announces is applied to the traffic. The feed changes nothing else, except that a flight is forgotten once it can no longer count.
+- Every filing, amendment and cancellation that the feed announces is applied to the traffic. The feed changes nothing else, except that a flight is forgotten once it can no longer count, with its hold. A delay shortens the hold by the minutes that the update carries, a cancellation ends it, and any other update keeps it.
+- A held flight is counted on its filed route, later by just its hold, which is at most 20 minutes. Holds are accepted just when each is for a departure whose old and new take-offs are both at least ten minutes away. They change no other flight, and leave the schedule alone.
+- Apart from the clock, only Enter changes the traffic. What it sets is the preview's own traffic, forecast and advice.
+- The overload after the hour is the single sectors' flight-minutes over capacity, from the end of the hour until the last known flight has gone.
 - A scheduled grouping is worked from the minute that was asked for, or from the earliest that a handover allows. It displaces the changes that are less than a handover from it, and the others keep their effect. Canceling removes only the last change. Neither the clock nor a change of staff alters what's scheduled. Fewer staff are refused just when the open grouping or a coming one needs more.
 - Nothing that could be scheduled has fewer flight-minutes over capacity than the advice, whatever is open, booked or being handed over. That includes the present schedule. This is about the hour as it's forecast, and not about later updates or the hour after.
 - Giving a controller more airspace never lessens their overload, and a single sector with too many flights is always reported as unavoidable.
 - An overloaded minute is never judged clear. It's judged unavoidable just when the advice leaves it overloaded too, which is always so if it's less than a handover away, or if no grouping for the staff clears it.
 - The minutes that are reported as unavoidable are just those that the advice leaves overloaded, each once. Each names the block that's furthest over capacity, and by how much. Its reason is true of that block, with the fewest controllers that it would take in that minute if staff is what's lacking. None is worse than the one that's picked as the worst.
 
-The proofs stop at these values. Turning them into words and marks on the screen is only tested. They also take the made-up sectors, blocks, capacities and handover time as given.
+The proofs stop at these values. Turning them into words and marks on the screen is only tested. They also take the made-up sectors, blocks, airports, capacities and handover time as given.
 
 ## What's only tested
 - That the Overload row and the Unavoidable line show those values. They're compared with a plain model on every page, through a rush in six exercises, after random keys, and on terminals down to 27 by 12 and 77 by 2.
 - The advice's choice among plans with equal overload, and the words that describe it, including how much it leaves of the selected block's overload.
 - That a change which would change nothing is dropped from the schedule.
 - The peaks, the list of flights as it's drawn, and the place and manner of each entry and exit.
+- Which holds are suggested, and that some are found whenever one would help. They're compared with a plain model in six exercises.
+- That the feed announces the same updates whatever is held, and that a delay's minutes are the ones in its news.
+- The Departures page, the count of held flights, and the reason that's given when a flight can't be held.
 - The made-up flights, that an update's news describes its new route and leaves the past alone, and that the clock changes the traffic only through the feed.
 - The keys, all else that's drawn, and that a whole day runs without a panic.
 
 ## What's checked at run time
 Overflow, indexes, that a route's fixes are in order of time, and that the advice is given a forecast for the present minute.
 
+Every suggestion of holds is checked before it's shown: the holds are allowed, they lower the advice's overload in the hour, and they add to no single sector's in any later minute. It's proved that the check means just that, and that `r` can't skip it.
+
 ## The code
 | In src/ | What it has |
 |-|-|
-| airspace, clock | The sectors, capacities and permitted groupings, and exercise time |
+| airspace, clock | The sectors, capacities, airports and permitted groupings, and exercise time |
 | airways, feed | The made-up flights and their updates |
-| route, traffic, forecast | Entries and exits, and the counts that follow from them |
+| route, traffic, forecast | Entries and exits, holds, and the counts that follow from them |
 | schedule, advice, overload, peaks | The rules on staff and notice, the recommendation, and what it leaves |
+| suggestion, later | The suggested holds, and the overload after the hour |
 | proofs/advice | Why no plan has less overload than the advice |
 | watch, app | The state of an exercise, and of the display |
-| main, view, chart, briefing, flight_list, help, styles | The terminal, the keys and the drawing |
+| main, view, chart, briefing, flight_list, departures, help, styles | The terminal, the keys and the drawing |
