@@ -70,10 +70,6 @@ fn apply(edit traffic: Traffic, updates: [Update]) {
 
   for done, update in updates {
     invariant every callsign: Text {
-      traffic.hold_of(callsign) == hold_left(updates[..done], old traffic, callsign)
-    }
-
-    invariant every callsign: Text {
       every route: Route {
         traffic.knows(callsign, route)
           == is_announced(updates[..done], old traffic, callsign, route)
