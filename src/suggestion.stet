@@ -1,6 +1,5 @@
 // Suggests holds for the overload that the advice leaves. Each step weighs every hold of every
 // departure, so the search keeps its own counts, and its answer is checked against the real ones.
-import arrays
 import ./airspace { Block, Grouping }
 import ./clock { Minute }
 import ./later { is_no_worse }
@@ -10,6 +9,12 @@ import ./watch { Watch }
 // One minute's flights in each block.
 type Counts = [Int; 12]
 
+fn counts_by(count: fn(Block) -> Int) -> Counts {
+  var counts = [0; 12]
+  for block in Block.all { counts[Int(block)] = count(block) }
+  counts
+}
+
 // `track` has the flight's own counts, for each minute from `take_off`.
 data Departure { callsign: Text, hold: Int, take_off: Minute, track: List<Counts> }
 
@@ -17,11 +22,7 @@ fn Departure.of(flight: Flight) -> Departure {
   take_off = flight.take_off().floor_div(60)
   track = List.filled_by(
     flight.route.span().end.ceil_div(60) - take_off,
-    flown => arrays.map(Block.all, block => if flight.is_in(block, take_off + flown) {
-      1
-    } else {
-      0
-    }),
+    flown => counts_by(block => if flight.is_in(block, take_off + flown) { 1 } else { 0 }),
   )
   Departure { callsign: flight.callsign, hold: flight.hold, take_off, track }
 }
@@ -34,7 +35,7 @@ fn Departure.counts_at(self, minute: Minute) -> Counts {
 // A minute's counts, once the departure has been held for `added` more minutes.
 fn Departure.moved(self, counts: Counts, minute: Minute, added: Int) -> Counts {
   (was, will_be) = (@counts_at(minute), @counts_at(minute - added))
-  arrays.map(Block.all, block => counts[Int(block)] - was[Int(block)] + will_be[Int(block)])
+  counts_by(block => counts[Int(block)] - was[Int(block)] + will_be[Int(block)])
 }
 
 // `counts` has every minute from `now` that a hold could reach, and `advised` those of the hour.
@@ -46,7 +47,7 @@ fn Outlook.of(watch: Watch) -> Outlook {
     now,
     counts: List.filled_by(
       known.empty_from(now) + longest_hold - now,
-      ahead => arrays.map(Block.all, block => Int(known.occupancy(block, now + ahead))),
+      ahead => counts_by(block => Int(known.occupancy(block, now + ahead))),
     ),
     advised: List.filled_by(
       watch.forecast.counts.size,
