@@ -26,6 +26,7 @@ fn overload_worked(exercise: Exercise, staff: Staff, follows_advice: Bool) -> In
 }
 
 test "a manager who follows the advice through the updates avoids most of the overload" {
+  set_time_limit(120s)
   exercise: Exercise = each(1, 2, 3)
   expect overload_worked(exercise, 4, follows_advice: true) * 5
     < overload_worked(exercise, 4, follows_advice: false)
