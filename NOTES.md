@@ -1,8 +1,7 @@
 # Notes
 
 ## Open questions
-- "0 releases it" could be the figure or the key, so both work: `[` goes down to 0 minutes, and the key `0` goes straight there. Either still needs Enter. Is the key wanted?
-- Overload after the hour is judged by single sectors, as the ticket says. With few staff, suggested holds can still leave a combined block fuller after the hour, and no figure shows that. Should one?
+- `u` is to release "all the holds", but rule 8 forbids that for a flight whose own take-off time has passed or is under ten minutes away. `u` leaves such a hold as it is, releases the rest, and says how many stay. Should it shorten them as far as the notice allows? Today that takes `h` and `[`.
 
 ## Rules that must always hold
 1. A flight counts in a sector just when its route is inside it, whether it came in from the side, by climbing or by descending.
@@ -16,6 +15,8 @@
 9. A held flight counts once, just where its delayed route is, and what Enter sets is what was previewed.
 10. Suggested holds always lower the advice's overload in the hour, and never add to a single sector's after it.
 11. The feed announces the same updates at the same times, whatever is held.
+12. What Enter sets after `u` is what was previewed, and the preview's counts of flights and minutes are true.
+13. `u` never adds or lengthens a hold.
 
 ## Other rules
 - There's one made-up airspace. The staff available is one number, which holds until the manager changes it.
@@ -34,7 +35,7 @@
 - `x` cancels only the last change. An earlier one goes by being replaced.
 - Nothing is scheduled unless the manager presses Enter.
 - Staff can't be reduced below what the open grouping or a scheduled one needs.
-- The clock is held during a preview, and while the flight list, the departures or the help is open.
+- The clock waits, and the header says "WAITING", during a preview, and while the flight list, the departures or the help is open.
 - Every exercise starts at 06:00 with all the sectors combined, has a rush every two hours, and runs until the manager quits. Nothing is saved.
 - An update never changes where a flight has already been.
 - The chart names a block only where its whole name fits between the overload digits. The legend on the left always names the blocks at the cursor.
@@ -46,7 +47,9 @@
 - A suggestion is built one new or longer hold at a time, under the groupings advised before any preview. Each removes the most overload per added minute. Ties go to fewer added minutes, then the first callsign. None may raise a single sector's excess in any minute after the hour, compared with the holds taken before it.
 - A preview's "after" figure is for the advice as it would be with those holds, which may regroup.
 - A suggestion of more than seven holds names five, and the Departures page marks them all.
-- Enter, `[`, `]` and `r` work only on the chart. From a list, Esc goes back to the chart and keeps the preview.
-- A new preview replaces the one that's open, and starts from the holds that are set. If `h` is refused or `r` finds nothing, the open one stays.
+- `u` releases every hold that can be released with ten minutes' notice, and its counts are of those alone. The holds that it says stay are the others on the Departures page. If all of them are too late, there's nothing to release, and it says why.
+- `u` works on the chart and the Departures page, and only that page's bottom line has room to list it.
+- Enter, `[`, `]`, `0` and `r` work only on the chart. From a list, Esc goes back to the chart and keeps the preview.
+- A new preview replaces the one that's open, and starts from the holds that are set. If `h` is refused, or `r` or `u` finds nothing, the open one stays.
 - The count of held flights is in the header. Where that's short of room, "Handover 10 min" gives way to it.
 - The count of held flights is of the holds that are set, even during a preview, and leaves out flights that took off before the present minute.
