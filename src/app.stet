@@ -42,7 +42,7 @@ pub fn App.new(take watch: Watch) -> App { App { cursor: watch.now(), watch } }
 
 // The clock waits while a page is read, and during a preview, so that it can't change just before
 // Enter books it.
-pub fn App.is_held(self) -> Bool { @preview is not none or @page != :chart }
+pub fn App.is_waiting(self) -> Bool { @preview is not none or @page != :chart }
 
 // The watch that's drawn.
 pub fn App.shown(self) -> read Watch {

@@ -19,7 +19,7 @@ pub fn show(edit app: App, pace: Duration) {
   // Only Enter confirms a preview, which is the one way to set a hold.
   claim before App.confirm_preview(_) { last ui.is_pressed(key: :enter) returned true }
 
-  if not app.is_paused and not app.is_held() and ui.every("minute", pace) { app.advance() }
+  if not app.is_paused and not app.is_waiting() and ui.every("minute", pace) { app.advance() }
 
   ui.with_size((columns, rows) => lay_out(edit app, columns, rows))
 
@@ -138,7 +138,7 @@ fn resources_text(watch: Watch, room: Int) -> Text {
 }
 
 fn clock_state(app: App) -> Str {
-  if app.is_held() { return "HELD   " }
+  if app.is_waiting() { return "WAITING" }
   if app.is_paused { "PAUSED " } else { "running" }
 }
 

@@ -99,12 +99,12 @@ test "the advice follows the staff available" {
   expect desk.press("+++++").contains("1 of 6 staff")
 }
 
-test "a preview redraws the chart and holds the clock, and Esc leaves the schedule alone" {
+test "a preview redraws the chart and stops the clock, and Esc leaves the schedule alone" {
   var desk = Desk()
   screen = desk.press("g")
   expect screen.contains("WEST/EAST from 06:10 (earliest), 2 staff.")
   expect screen.contains("1▒▒▒▒▒▒▒▒▒2───") and screen.contains("ALL       WEST")
-  expect desk.wait_a_minute().contains("06:00 HELD")
+  expect desk.wait_a_minute().contains("06:00 WAITING")
   expect desk.press(escape).contains("ALL for the whole hour")
   expect desk.wait_a_minute().contains("06:01 running")
 }
@@ -541,7 +541,7 @@ test "d lists the departures by take-off time, and stops the clock" {
     "ALB1801 Westport 06:17:13 none",
     "PFN3636 Norham 06:17:27 none",
   ]
-  expect desk.wait_a_minute().contains("06:00 HELD")
+  expect desk.wait_a_minute().contains("06:00 WAITING")
 
   desk.session.resize((80, 50))
   rows = departure_rows(desk.screen())
@@ -596,7 +596,7 @@ test "h previews five minutes on the chart, and Esc changes nothing" {
   expect screen.contains("Hold KES4292 for 5 min, to take off at 06:46:26.")
   expect screen.contains("▶ALL") and figures(screen) == ["8 to 6", "0 to 0"]
   expect screen.contains("enter set  escape back  ? help  q quit")
-  expect desk.wait_a_minute().contains("06:00 HELD")
+  expect desk.wait_a_minute().contains("06:00 WAITING")
   expect desk.press(escape) == before and desk.app.watch == watch
 }
 
