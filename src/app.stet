@@ -2,6 +2,7 @@
 import ./airspace { Block, Sector }
 import ./clock { Minute, minute_text, second_text }
 import ./peaks { Peak }
+import ./release { releases }
 import ./schedule { Change, Schedule, Staff }
 import ./suggestion { helps, suggest }
 import ./traffic { Flight, Hold, Holds, hold_notice_minutes, moves_with_notice }
@@ -10,9 +11,12 @@ import ./watch { Proposal, Watch }
 // What the middle of the screen shows.
 pub type Page = chart | flights | departures | help
 
-// `by_hand` is the flight whose hold the keys change, or none for a suggestion. `outcome` is the
-// watch as it would be with the holds, which is both what's drawn and what Enter sets.
-pub data HoldPreview { holds: Holds, by_hand: Text?, outcome: Watch }
+// `by_hand` has the callsign of the flight whose hold the keys change.
+pub type HoldKind = by_hand(Text) | suggestion | release_all
+
+// `outcome` is the watch as it would be with the holds, which is both what's drawn and what Enter
+// sets.
+pub data HoldPreview { holds: Holds, kind: HoldKind, outcome: Watch }
 
 pub type Preview = schedule(Proposal) | holds(HoldPreview)
 
@@ -140,15 +144,15 @@ pub fn App.move_previewed_change(edit self, minutes: Int) {
 }
 
 // Returns false, and changes nothing, if any of the holds isn't allowed.
-fn App.preview_holds(edit self, take holds: Holds, take by_hand: Text?) -> Bool {
+fn App.preview_holds(edit self, take holds: Holds, take kind: HoldKind) -> Bool {
   outcome = @watch.with_holds(holds) else return false
   @notice.clear()
-  (@preview, @page) = (:holds(HoldPreview { holds, by_hand, outcome }), :chart)
+  (@preview, @page) = (:holds(HoldPreview { holds, kind, outcome }), :chart)
   true
 }
 
 fn App.preview_hold(edit self, callsign: Text, hold: Hold) -> Bool {
-  @preview_holds(Map.of_pairs([(callsign, hold)]), callsign)
+  @preview_holds(Map.of_pairs([(callsign, hold)]), :by_hand(callsign))
 }
 
 pub fn App.preview_suggestion(edit self) {
@@ -165,7 +169,22 @@ pub fn App.preview_suggestion(edit self) {
     return
   }
 
-  if not @preview_holds(holds, none) { panic("suggested holds are allowed") }
+  if not @preview_holds(holds, :suggestion) { panic("suggested holds are allowed") }
+}
+
+pub fn App.preview_release_all(edit self) {
+  holds = releases(@watch.traffic, @watch.now())
+  if holds.is_empty() {
+    @notice = if @watch.held_departures().is_empty() {
+      "There's nothing to release: no departure is held."
+    } else {
+      "There's nothing to release in time: a take-off needs {hold_notice_minutes} min notice."
+    }
+
+    return
+  }
+
+  if not @preview_holds(holds, :release_all) { panic("these releases are allowed") }
 }
 
 pub fn App.hold_selected(edit self) {
@@ -199,12 +218,12 @@ fn refusal_text(flight: Flight, now: Minute) -> Text {
 
 // The hold stops at the shortest and the longest that are allowed.
 pub fn App.move_previewed_hold(edit self, minutes: Int) {
-  some(:holds(HoldPreview { holds, by_hand: some(callsign), .. })) = @preview else return
+  some(:holds(HoldPreview { holds, kind: :by_hand(callsign), .. })) = @preview else return
   if Hold.of(holds[callsign] + minutes) is some(hold) { _ = @preview_hold(callsign, hold) }
 }
 
 pub fn App.preview_release(edit self) {
-  some(:holds(HoldPreview { by_hand: some(callsign), .. })) = @preview else return
+  some(:holds(HoldPreview { kind: :by_hand(callsign), .. })) = @preview else return
   if not @preview_hold(callsign, 0) {
     @notice = "It's too late to release it: a take-off needs {hold_notice_minutes} min notice."
   }

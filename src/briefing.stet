@@ -6,9 +6,10 @@ import ./app { App, HoldPreview }
 import ./clock { Minute, minute_text, second_text }
 import ./later
 import ./overload { Reason }
+import ./release { Saving }
 import ./schedule { Change, Schedule, handover_minutes }
 import ./styles
-import ./traffic { Holds }
+import ./traffic { Holds, hold_notice_minutes }
 import ./watch { Proposal, Watch }
 
 // Each topic has a fixed height, so that the chart doesn't jump as the words change.
@@ -41,7 +42,7 @@ fn preview(watch: Watch, proposal: Proposal, plan: Schedule) {
 }
 
 fn hold_preview(watch: Watch, proposed: HoldPreview) {
-  topic("PREVIEW", 2, holds_text(proposed), styles.preview)
+  topic("PREVIEW", 2, holds_text(watch, proposed), styles.preview)
   outcome = proposed.outcome
   figure("This hour", "with the advice", watch.advised_excess(), outcome.advised_excess())
   figure(
@@ -61,9 +62,16 @@ fn figure(title: Str, basis: Str, before: Int, after: Int) {
   }
 }
 
-fn holds_text(proposed: HoldPreview) -> Text {
-  callsign = proposed.by_hand else return suggestion_text(proposed.holds)
-  flight = proposed.outcome.traffic.find(callsign) else panic("a previewed flight is known")
+fn holds_text(watch: Watch, proposed: HoldPreview) -> Text {
+  match proposed.kind {
+    :by_hand(callsign) => by_hand_text(proposed.outcome, callsign)
+    :suggestion => suggestion_text(proposed.holds)
+    :release_all => release_text(watch, proposed.outcome)
+  }
+}
+
+fn by_hand_text(outcome: Watch, callsign: Str) -> Text {
+  flight = outcome.traffic.find(callsign) else panic("a previewed flight is known")
   action: Text = if flight.hold == 0 {
     "No hold for {flight.callsign}"
   } else {
@@ -83,6 +91,17 @@ fn suggestion_text(holds: Holds) -> Text {
 
   if parts.size <= 3 { return "Hold {parts.join(", ")}." }
   "Hold {parts[..3].join(", ")},\n{parts[3..].join(", ")}."
+}
+
+fn release_text(watch: Watch, outcome: Watch) -> Text {
+  saving = Saving.between(watch.traffic, outcome.traffic)
+  flights = saving.flights.with_noun("flight", "flights")
+  text = "Release {flights}, which saves {saving.minutes} min of hold. d marks each."
+  kept = outcome.held_departures().size
+  if kept == 0 { return text }
+
+  staying = kept.with_noun("flight stays", "flights stay")
+  "{text}\n{staying} held: a take-off needs {hold_notice_minutes} min notice."
 }
 
 // This is shown whatever else is on the screen, and no key dismisses it.

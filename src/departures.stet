@@ -47,8 +47,7 @@ fn remark(app: App, flight: Flight) -> Str {
 
 // How many of the page's flights are held, and for how long in all. It's none if there aren't any.
 pub fn held_text(watch: Watch) -> Text? {
-  held =
-    watch.traffic.flights.filter(flight => flight.hold > 0 and flight.is_departing(watch.now()))
+  held = watch.held_departures()
   if held.is_empty() { return none }
   "{held.size.with_noun("flight", "flights")} held for {held.sum(flight => flight.hold)} min"
 }

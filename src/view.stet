@@ -73,6 +73,7 @@ fn chart_keys(edit app: App) {
   if ui.is_pressed(:char('g'), help: "grouping") { app.preview_grouping(1) }
   if ui.is_pressed(:char('G')) { app.preview_grouping(-1) }
   if ui.is_pressed(:char('r')) { app.preview_suggestion() }
+  if ui.is_pressed(:char('u')) { app.preview_release_all() }
   if app.preview is none { watch_keys(edit app) } else { preview_keys(edit app) }
 }
 
@@ -81,6 +82,9 @@ fn page_keys(edit app: App) {
   if ui.is_pressed(:char('f')) { app.toggle_page(:flights) }
   if ui.is_pressed(:char('d')) { app.toggle_page(:departures) }
   if app.page is not :help and ui.is_pressed(:char('h'), help: "hold") { app.hold_selected() }
+  if app.page is :departures and ui.is_pressed(:char('u'), help: "release all") {
+    app.preview_release_all()
+  }
 }
 
 fn watch_keys(edit app: App) {

@@ -6,7 +6,7 @@ import ./clock { Minute }
 import ./feed { Update }
 import ./forecast { Forecast, is_forecast_of }
 import ./schedule { Change, Schedule, Staff, gives_notice }
-import ./traffic { Holds, Traffic, has_holds, moves_with_notice }
+import ./traffic { Flight, Holds, Traffic, has_holds, moves_with_notice }
 
 const first_minute = 6 * 60
 
@@ -141,6 +141,11 @@ pub fn Watch.with_holds(self, holds: Holds) -> Watch? {
   known = try @traffic.with_holds(holds, @now())
   hour = Forecast.of(known, @now())
   Watch { ..self, traffic: known, advised: recommend(hour, @schedule), forecast: hour }
+}
+
+// The held flights that are still on the Departures page.
+pub fn Watch.held_departures(self) -> List<Flight> {
+  @traffic.flights.filter(flight => flight.hold > 0 and flight.is_departing(@now()))
 }
 
 // The flight-minutes over capacity that the advice leaves in the hour.
