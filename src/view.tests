@@ -711,6 +711,11 @@ test "the header has room for every departure's longest hold, and keeps what els
 
   desk.session.resize((120, 24))
   expect desk.screen().contains("{held}  1 of 4 staff in use  Handover 10 min")
+
+  // So has the preview of releasing them.
+  desk.session.resize((80, 24))
+  expect preview_text(desk.press("u"))
+    == ["Release {count} flights, which saves {count * 20} min of hold. d marks each."]
 }
 
 test "both lists show a previewed hold, and the peak's list says which flights can be held" {
@@ -917,6 +922,7 @@ const hold_key_runs: [Str] = [
   "fh",
   "..f{down}h",
   "r",
+  "u",
   "a",
   "g",
   "[",
@@ -959,6 +965,50 @@ test "only Enter sets a hold, which is the one that was shown, and has ten minut
       }
     }
   }
+}
+
+// Each round holds more flights, lets the updates come for a while, and then releases what it can.
+test "u releases just the holds that have the notice, and its counts are true, through a rush" {
+  set_time_limit(120s)
+  exercise: Exercise = each(1, 2, 18)
+  var desk = Desk(exercise, 1), mixed_rounds = 0
+  for minutes in [0, 3, 9, 14, 22, 35] {
+    _ = desk.press("r\r")
+    for _ in 0..minutes { desk.app.advance() }
+    before = copy desk.app.watch
+    screen = desk.press("u")
+    shown = copy desk.app.shown()
+    expect desk.app.watch == before and overload_lines(screen) == desk.expected()
+    _ = desk.press("\r")
+    expect desk.app.watch == shown and shown.schedule == before.schedule
+
+    var flights = 0, saved = 0, kept = 0
+    for i, was in before.traffic.flights {
+      (flight, own_time) = (shown.traffic.flights[i], was.filed.fixes[0].time)
+      if was.hold > 0 and own_time >= before.now() * 60 + 600 {
+        expect flight.hold == 0 and flight.route == was.filed
+        flights += 1
+        saved += (was.take_off() - own_time) / 60
+      } else {
+        expect flight == was
+        if was.hold > 0 and was.take_off() >= before.now() * 60 { kept += 1 }
+      }
+    }
+
+    if flights == 0 {
+      expect screen.contains("nothing to release")
+      continue
+    }
+
+    expect screen.contains("Release {flights} flight") and screen.contains("saves {saved} min")
+    expect screen.contains(" held: ") == (kept > 0) and not screen.contains("…")
+    if kept > 0 {
+      expect preview_text(screen)[1].starts_with("{kept} flight")
+      mixed_rounds += 1
+    }
+  }
+
+  expect mixed_rounds > 0
 }
 
 test "the help explains holds, and none of it is cut off at 80 columns" {

@@ -16,6 +16,8 @@ const steps: [(Str, Str)] = [
   ("dh", "too late to change"),
   ("dr", "Flight-minutes over capacity in single sectors"),
   ("\r", " held for "),
+  ("u", "min of hold. d marks each."),
+  ("\r", "Released."),
 ]
 
 // Plays the program's output on `screen`, which is a terminal emulator, until that shows `text`.
