@@ -2,7 +2,7 @@
 import ./airspace { Block, Sector }
 import ./clock { Minute, minute_text, second_text }
 import ./peaks { Peak }
-import ./release { releases }
+import ./release { can_release, is_released, releases }
 import ./schedule { Change, Schedule, Staff }
 import ./suggestion { helps, suggest }
 import ./traffic { Flight, Hold, Holds, hold_notice_minutes, moves_with_notice }
@@ -173,6 +173,19 @@ pub fn App.preview_suggestion(edit self) {
 }
 
 pub fn App.preview_release_all(edit self) {
+  claim @watch == old @watch
+  claim if can_release(@watch.traffic, @watch.now()) {
+    @preview is some(:holds(proposed))
+      and proposed.kind is :release_all
+      and is_released(proposed.outcome.traffic, @watch.traffic, @watch.now())
+  } else {
+    identical(@preview, old @preview)
+  }
+
+  // It never adds or lengthens a hold.
+  claim identical(@preview, old @preview)
+    or every i, was in @watch.traffic.flights { @shown().traffic.flights[i].hold <= was.hold }
+
   holds = releases(@watch.traffic, @watch.now())
   if holds.is_empty() {
     @notice = if @watch.held_departures().is_empty() {
@@ -216,13 +229,21 @@ fn refusal_text(flight: Flight, now: Minute) -> Text {
   "{flight.callsign}{what}: {why}."
 }
 
+spec fn App.is_holding_by_hand(self) -> Bool {
+  @preview is some(:holds(HoldPreview { kind: :by_hand(_), .. }))
+}
+
 // The hold stops at the shortest and the longest that are allowed.
 pub fn App.move_previewed_hold(edit self, minutes: Int) {
+  claim (old self).is_holding_by_hand() or identical(self, old self)
+
   some(:holds(HoldPreview { holds, kind: :by_hand(callsign), .. })) = @preview else return
   if Hold.of(holds[callsign] + minutes) is some(hold) { _ = @preview_hold(callsign, hold) }
 }
 
 pub fn App.preview_release(edit self) {
+  claim (old self).is_holding_by_hand() or identical(self, old self)
+
   some(:holds(HoldPreview { kind: :by_hand(callsign), .. })) = @preview else return
   if not @preview_hold(callsign, 0) {
     @notice = "It's too late to release it: a take-off needs {hold_notice_minutes} min notice."
