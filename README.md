@@ -50,6 +50,7 @@ West, North and South each have a high and a low sector. A band is one controlle
 | `d` | List the departures |
 | `h` | In either list, preview a hold for the selected flight. `[` and `]` change it by a minute, and `0` releases it |
 | `r` | On the chart, preview the suggested holds |
+| `u` | On the chart or the Departures page, preview releasing all the holds |
 | Enter, Esc | Schedule the preview or set its holds, or go back |
 | `x` | Cancel the scheduled change that comes last |
 | `+` `-` | Change the staff available |
@@ -70,6 +71,10 @@ While holds are previewed, the chart, the lists and the Unavoidable line are as 
 
 `r` keeps taking the new or longer hold that removes the most overload for each added minute, until none removes any. It never takes one that adds to a single sector's overload after the hour. If there are too many to name, `d` marks them all.
 
+The later figure is for single sectors. With few staff, it can miss overload that holds push into a combined block after the hour.
+
+`u` previews releasing all the holds, so that the flights go back to their own take-off times, and `r` can start afresh. It says how many flights it releases and how many minutes of hold that saves, and `d` marks them. An announced delay isn't a hold, and stays. A release needs ten minutes' notice too, so a flight stays held if its own take-off time is past or closer than that, and the preview says how many do. `h` may still be able to shorten such a hold.
+
 The feed's updates are the same whatever is held. An announced delay uses up the hold first, a new route or level keeps it, and a cancellation ends it.
 
 ## What's proved
@@ -81,6 +86,7 @@ These are about calls that return.
 - Every filing, amendment and cancellation that the feed announces is applied to the traffic. The feed changes nothing else, except that a flight is forgotten once it can no longer count, with its hold. A delay shortens the hold by the minutes that the update carries, a cancellation ends it, and any other update keeps it.
 - A held flight is counted on its filed route, later by just its hold, which is at most 20 minutes. Holds are accepted just when each is for a departure whose old and new take-offs are both at least ten minutes away. They change no other flight, and leave the schedule alone.
 - Apart from the clock, only Enter changes the traffic. What it sets is the preview's own traffic, forecast and advice.
+- `u` previews releasing just the holds that can go with ten minutes' notice, and the other flights keep theirs, so it never adds or lengthens one. If there are none, the open preview stays. The counts for a release are the flights that lose a hold, and the minutes of those holds.
 - The overload after the hour is the single sectors' flight-minutes over capacity, from the end of the hour until the last known flight has gone.
 - A scheduled grouping is worked from the minute that was asked for, or from the earliest that a handover allows. It displaces the changes that are less than a handover from it, and the others keep their effect. Canceling removes only the last change. Neither the clock nor a change of staff alters what's scheduled. Fewer staff are refused just when the open grouping or a coming one needs more.
 - Nothing that could be scheduled has fewer flight-minutes over capacity than the advice, whatever is open, booked or being handed over. That includes the present schedule. This is about the hour as it's forecast, and not about later updates or the hour after.
@@ -97,6 +103,7 @@ The proofs stop at these values. Turning them into words and marks on the screen
 - The peaks, the list of flights as it's drawn, and the place and manner of each entry and exit.
 - Which holds are suggested, and that some are found whenever one would help. They're compared with a plain model in six exercises.
 - That the feed announces the same updates whatever is held, and that a delay's minutes are the ones in its news.
+- That the preview of `u` shows the counts for its own release, and how many flights stay held. They're compared with the take-off times through a rush in three exercises.
 - The Departures page, the count of held flights, and the reason that's given when a flight can't be held.
 - The made-up flights, that an update's news describes its new route and leaves the past alone, and that the clock changes the traffic only through the feed.
 - The keys, all else that's drawn, and that a whole day runs without a panic.
@@ -113,7 +120,7 @@ Every suggestion of holds is checked before it's shown: the holds are allowed, t
 | airways, feed | The made-up flights and their updates |
 | route, traffic, forecast | Entries and exits, holds, and the counts that follow from them |
 | schedule, advice, overload, peaks | The rules on staff and notice, the recommendation, and what it leaves |
-| suggestion, later | The suggested holds, and the overload after the hour |
+| suggestion, release, later | The suggested holds, releasing all the holds, and the overload after the hour |
 | proofs/advice | Why no plan has less overload than the advice |
 | watch, app | The state of an exercise, and of the display |
 | main, view, chart, briefing, flight_list, departures, help, styles | The terminal, the keys and the drawing |

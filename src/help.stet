@@ -12,6 +12,7 @@ const keys = """
   + -  more or fewer controllers       Space  pause; n steps one minute
   d    list the departures             h      in a list, preview a hold
   r    preview suggested holds         [ ] 0  shorten, lengthen or release it
+  u    preview releasing all holds
   """
 
 const holds = """
@@ -23,7 +24,10 @@ const holds = """
   A preview gives the overload before and after, for this hour and for later.
   r picks the holds that remove the most overload for each minute of delay,
   and never adds to a single sector's after the hour. d marks each of them.
+  u, on the chart or the departures, previews releasing all the holds. One
+  stays if the flight's own take-off time is past or under 10 minutes away.
   An announced delay uses up a hold, and a new route or level keeps it.
+  The delay itself isn't a hold, so u doesn't undo it.
   """
 
 const legend = """

@@ -1013,10 +1013,16 @@ test "u releases just the holds that have the notice, and its counts are true, t
 
 test "the help explains holds, and none of it is cut off at 80 columns" {
   var desk = Desk(), seen = desk.press("?")
-  for key in ["list the departures", "preview a hold", "preview suggested holds"] {
+  for key in [
+    "list the departures",
+    "preview a hold",
+    "preview suggested holds",
+    "preview releasing all holds",
+  ] {
     expect seen.contains(key)
   }
 
   for _ in 0..60 { seen.add(desk.press(down)) }
   expect seen.contains("can be held for 1 to 20 minutes") and not seen.contains("…")
+  expect seen.contains("u, on the chart or the departures, previews releasing all the holds.")
 }
