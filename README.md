@@ -78,30 +78,45 @@ The later figure is for single sectors. With few staff, it can miss overload tha
 The feed's updates are the same whatever is held. An announced delay uses up the hold first, a new route or level keeps it, and a cancellation ends it.
 
 ## What's proved
-These are about calls that return.
-- A flight is in a sector in just those whole seconds when its route is inside it, by position and by level. The sectors have no gap or overlap.
-- A block's count for a minute is the number of known flights that are in any of its sectors in that minute, each counted once. The same flights are picked for its list. The forecast and the advice always match the known traffic.
-- Every permitted grouping gives each sector to exactly one controller.
-- No recommendation, preview or schedule needs more controllers than are available. Recommending, scheduling or canceling never alters what's worked before a handover could finish, and handovers never overlap.
-- Every filing, amendment and cancellation that the feed announces is applied to the traffic. The feed changes nothing else, except that a flight is forgotten once it can no longer count, with its hold. A delay shortens the hold by the minutes that the update carries, a cancellation ends it, and any other update keeps it.
-- A held flight is counted on its filed route, later by just its hold, which is at most 20 minutes. Holds are accepted just when each is for a departure whose old and new take-offs are both at least ten minutes away. They change no other flight, and leave the schedule alone.
-- Apart from the clock, only Enter changes the traffic. What it sets is the preview's own traffic, forecast and advice.
-- `u` previews releasing just the holds that can go with ten minutes' notice, and the other flights keep theirs, so it never adds or lengthens one. If there are none, the open preview stays. The counts for a release are the flights that lose a hold, and the minutes of those holds.
-- The overload after the hour is the single sectors' flight-minutes over capacity, from the end of the hour until the last known flight has gone.
-- A scheduled grouping is worked from the minute that was asked for, or from the earliest that a handover allows. It displaces the changes that are less than a handover from it, and the others keep their effect. Canceling removes only the last change. Neither the clock nor a change of staff alters what's scheduled. Fewer staff are refused just when the open grouping or a coming one needs more.
-- Nothing that could be scheduled has fewer flight-minutes over capacity than the advice, whatever is open, booked or being handed over. That includes the present schedule. This is about the hour as it's forecast, and not about later updates or the hour after.
-- Giving a controller more airspace never lessens their overload, and a single sector with too many flights is always reported as unavoidable.
-- An overloaded minute is never judged clear. It's judged unavoidable just when the advice leaves it overloaded too, which is always so if it's less than a handover away, or if no grouping for the staff clears it.
-- The minutes that are reported as unavoidable are just those that the advice leaves overloaded, each once. Each names the block that's furthest over capacity, and by how much. Its reason is true of that block, with the fewest controllers that it would take in that minute if staff is what's lacking. None is worse than the one that's picked as the worst.
+The proofs are about the values that the program works out. Turning them into words and marks on the screen is only tested, and so is which key does what, unless a rule below says otherwise. They don't rule out a panic, and they take the made-up sectors, blocks, airports, capacities and handover time as given. Notice is counted from the start of the present minute.
 
-The proofs stop at these values. Turning them into words and marks on the screen is only tested. They also take the made-up sectors, blocks, airports, capacities and handover time as given.
+**Flights and counts**
+- A flight is in a sector in just those whole seconds when its route is inside it, by position and by level. The sectors have no gap or overlap.
+- A block's count for a minute is the number of known flights that are in any of its sectors in that minute, each counted once. The same flights are picked for its list.
+- The forecast and the advice always match the known traffic.
+- Every filing, amendment and cancellation that the feed announces is applied. The feed changes nothing else, except that it forgets a flight that can no longer count, even allowing for its hold.
+
+**Schedules and advice**
+- Every permitted grouping gives each sector to exactly one controller.
+- No recommendation, preview or schedule needs more controllers than are available. Reducing the staff is refused just when the open grouping or a coming one needs more.
+- Recommending, scheduling or canceling never alters what's worked before a handover could finish, and handovers never overlap.
+- A scheduled grouping is worked from the minute that was asked for, or from the earliest that a handover allows. It replaces the changes that are less than a handover from it, and the others keep their effect.
+- Canceling removes only the last change. Neither the clock nor a change of staff alters what's scheduled.
+- No schedule that the manager could choose, including the present one, has fewer flight-minutes over capacity than the advice. That's for this hour's forecast, with the holds as they are. It says nothing of other holds, later updates or the hour after.
+
+**Overloads**
+- Giving a controller more airspace never lessens their overload.
+- An overloaded minute is never judged clear. It's judged unavoidable just when the advice leaves it overloaded too, so a hold may still clear it.
+- It's always judged unavoidable if it's less than a handover away, if no grouping for the staff clears it, or if a single sector has too many flights.
+- Each minute that the advice leaves overloaded is reported once, and no other is. The report names the advice's block that's furthest over capacity, and by how much. None is worse than the one that's picked as the worst.
+- The reason that's given is true of that block. "Needs 3 controllers" is the fewest who could clear it in that minute without moving the overload elsewhere. "No grouping clears it" means that none clears all of it, though more staff may clear most.
+
+**Holds**
+- A held flight is counted on its filed route, later by just its hold, which is at most 20 minutes.
+- Holds are accepted just when each is for a departure whose old and new take-offs are both at least ten minutes away. They change no other flight, and leave the schedule alone.
+- An announced delay shortens a hold by as many minutes, down to none. A cancellation ends it, and any other update keeps it.
+- Apart from the clock, only Enter changes the traffic. After a preview of holds, it sets just the traffic, forecast and advice that were previewed.
+- `u` previews releasing just the holds that can go with ten minutes' notice. The other flights keep theirs, so it never adds or lengthens one. If none can go, the open preview stays.
+- A release's counts are the flights that lose a hold, and the minutes of those holds.
+- The later figure is the single sectors' flight-minutes over capacity, from the end of the hour until the last known flight has gone.
 
 ## What's only tested
 - That the Overload row and the Unavoidable line show those values. They're compared with a plain model on every page, through a rush in six exercises, after random keys, and on terminals down to 27 by 12 and 77 by 2.
 - The advice's choice among plans with equal overload, and the words that describe it, including how much it leaves of the selected block's overload.
+- That Enter schedules the grouping or advice that's being previewed, and that no other key does.
 - That a change which would change nothing is dropped from the schedule.
 - The peaks, the list of flights as it's drawn, and the place and manner of each entry and exit.
-- Which holds are suggested, and that some are found whenever one would help. They're compared with a plain model in six exercises.
+- Which holds are suggested, and that some are found whenever one would help under the groupings already advised. They're compared with a plain model in six exercises. `r` misses a hold that helps only if the advice regroups, so one may exist even when it finds none.
 - That the feed announces the same updates whatever is held, and that a delay's minutes are the ones in its news.
 - That the preview of `u` shows the counts for its own release, and how many flights stay held. They're compared with the take-off times through a rush in three exercises.
 - The Departures page, the count of held flights, and the reason that's given when a flight can't be held.
