@@ -29,3 +29,30 @@ Each of these follows a ticket or NOTES.md, but could hurt a trainee. All start 
 - **Should "no grouping clears it" say when more staff would clear nearly all of it?** Exercise 1 with one controller says "Worst ALL +21 at 06:50: no grouping clears it". With four, the advice cuts that 21 to 1, but nothing had suggested calling for them.
 - **Should `u` shorten the holds that it's too late to release?** This is the open question in NOTES.md. In exercise 1 with one controller, after `r`, Enter and 20 minutes, `u` releases 10 flights, and leaves 6 held for 112 minutes. It says that 6 stay.
 - **The later figure's blind spot is settled, but large.** In exercise 1 with one controller, `r` shows 486 to 237 in the hour, and 0 to 0 later. That controller's flight-minutes over ALL's capacity after the hour go from 23 to 157, so over half of the gain is only put off. In exercise 2, 207 of the 227 are. README.md warns of this. Should the preview too?
+
+## 2027-01-08, at 6ac0698
+One more bug, seen in the built program at 80 by 24. The code hasn't changed since the review above, so its two bugs still stand.
+
+### What I tried
+- Doing what the Advice line says by hand, with `g`. I also read that line in each minute of six hours, in exercises 1 to 50 with 2, 3, 4 and 6 staff, scheduling the advice each minute. This and the other sweeps used a caller that isn't committed.
+- The second, place and manner of every entry and exit on about 15,800 filed or amended routes, against a separate model that flies them second by second. All agreed. A flight that's in three sectors in one minute fits its row.
+- A whole day's feed in 100 exercises. No callsign was reused while in the air, and no route missed the airspace.
+- `r` in each minute of six hours, in 15 exercises with 1, 2, 4 and 6 staff, with no panic. In 100 exercises, how the next hours really went with and without its holds.
+- Ctrl-Z and `fg`, four signals, a terminal that closes, a paste, unused keys, NO_COLOR, and a minute at `--pace 1ms`, which stayed at 4 MB. None went wrong.
+
+### Bugs
+1. **The Advice line says to replace a change with one that can't replace it.**
+   - Input: `tmp/main --exercise 2 --staff 2 --pace 1h`, and then `a`, Enter and `n` ten times. It says "Replace 06:23 with 06:34 WEST/EAST. Decide by 06:13."
+   - Do that: `.` twice, → four times, `g` and `G` preview "WEST/EAST from 06:34". Enter then says "That changes nothing." The change at 06:23 stays, and so do the same advice and "285 scheduled, 270 advised". `x` cancels 06:49 instead, which makes it 304.
+   - Right answer: doing what the line says removes the change that it names, or else the line says how to, as it does in "Press a and Enter to drop the change at…". NOTES.md says that an earlier change "goes by being replaced", and the same words do work when the two times are under ten minutes apart. `a` and Enter work in both cases.
+   - It can remove a different change. In exercise 48 with two staff, after `a`, Enter and `n` eight times, it says "Replace 06:35 with 06:51 WEST/EAST". Scheduling that says "Scheduled.", but drops 06:49, keeps 06:35, adds nothing at 06:51, and gives the same advice again.
+   - With the default exercise and staff, `g` three times and Enter at 06:00 give "Replace 06:10 with 06:23 WEST/NORTH/SOUTH. Decide NOW." Doing so changes nothing, and a minute later the unwanted handover has begun.
+   - In the sweep, 143 of the 2,017 "Replace" lines named times that were ten or more minutes apart.
+
+### For the owner to decide
+Each starts at 06:00, with four staff.
+- **Should the preview say that the later traffic is only partly filed?** Flights file 70 minutes ahead, so a hold can move one into a rush that isn't known yet. In exercise 80, `r` shows 0 to 0 later, but at 07:00 the single sectors have 12 flight-minutes over capacity with its holds, and 0 without. In exercise 39 it shows 5 to 2, and they have 43 with the holds, and 19 without. To see those, press `+` twice, `G`, Enter and `n` 60 times. The holds made the later overload worse in 15 of the 75 exercises where `r` found any, and in 3 that outweighed what the single sectors gained in the hour. The ticket asks only for the known flights, but the help says "never adds to a single sector's after the hour".
+- **Should "too soon for a handover" give way to "no grouping clears it" when both are true?** In that run of exercise 39, all six sectors have been split since 06:10, and at 07:00 it says "Worst WL +6 at 07:08: too soon for a handover". That tells the trainee that they were late, when no handover could have helped.
+- **Should a late filing come first among a minute's updates?** Only two are shown, so 1,082 of 4,991 late filings were never announced. In exercise 41 at 06:17, WRN6533 files for 06:21 and adds to an overload, while the line has a delay and a routine filing for 07:27.
+- **Should the list keep its flight selected when the cursor moves?** It keeps the row. In exercise 1, `p`, `f` and ↓ eight times select HRN2055. After →, that's still listed, but HRN3990 is selected, and `h` previews a hold for it.
+- **Should `r`'s refusal say that it's about the holds that are set?** In exercise 1, `r`, Enter, `u` and `r` say "the advice leaves no overload", below "with the advice: 0 to 8, WORSE" and six unavoidable minutes.
