@@ -1,7 +1,7 @@
 # Notes
 
 ## Open questions
-- `u` is to release "all the holds", but rule 8 forbids that for a flight whose own take-off time has passed or is under ten minutes away. `u` leaves such a hold as it is, releases the rest, and says how many stay. Should it shorten them as far as the notice allows? Today that takes `h` and `[`.
+None.
 
 ## Rules that must always hold
 1. A flight counts in a sector just when its route is inside it, whether it came in from the side, by climbing or by descending.
@@ -16,7 +16,7 @@
 10. Suggested holds always lower the advice's overload in the hour, and never add to a single sector's after it.
 11. The feed announces the same updates at the same times, whatever is held.
 12. What Enter sets after `u` is what was previewed, and the preview's counts of flights and minutes are true.
-13. `u` never adds or lengthens a hold.
+13. `u` releases a hold or leaves it whole. It never adds, lengthens or shortens one.
 
 ## Other rules
 - There's one made-up airspace. The staff available is one number, which holds until the manager changes it.
