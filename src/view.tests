@@ -522,6 +522,49 @@ test "doing what the advice says removes an unwanted change and no other, wherev
   expect drops > 0
 }
 
+fn advice_of(screen: Str) -> Text { line_of(screen, "Advice")[13..] }
+
+// Schedules a grouping by hand, given its title and time as the screen has them.
+fn Desk.schedule(edit self, title: Str, time: Str) -> Text {
+  ahead = List
+      .filled_by(60, i => minute_text(@app.watch.now() + i))
+      .find_where(each => each == time)
+    else panic("{time} isn't in the hour")
+  _ = @press(",".repeat(6) + ".".repeat(ahead / 10) + right.repeat(ahead % 10))
+  for _ in Grouping.all {
+    if @press("g").contains(" {title} from {time}") { return @press("\r") }
+  }
+
+  panic("{title} can't be previewed from {time}")
+}
+
+test "the advice says to cancel a change that's too far from the new one to be replaced" {
+  var desk = Desk()
+  expect advice_of(desk.press("ggg\r")) == "Cancel the change at 06:10. Decide NOW."
+  expect advice_of(desk.press("x")) == "Split into WEST/NORTH/SOUTH at 06:23. Decide by 06:13."
+  expect advice_of(desk.schedule("WEST/NORTH/SOUTH", "06:13"))
+    == "Cancel the change at 06:13. Decide by 06:03."
+}
+
+test "the advice says to replace a change that's less than a handover from the new one" {
+  (time, deadline) = each(("06:20", "06:10"), ("06:14", "06:04"))
+  var desk = Desk()
+  expect advice_of(desk.schedule("WEST/NORTH/SOUTH", time))
+    == "Replace {time} with 06:23 WEST/NORTH/SOUTH. Decide by {deadline}."
+  expect desk.schedule("WEST/NORTH/SOUTH", "06:23").contains("Scheduled   06:23 WEST/NORTH/SOUTH\n")
+}
+
+test "the advice says how to drop a change that can be neither replaced nor canceled" {
+  var desk = Desk(2, 2)
+  screen = desk.press("a\r" + "n".repeat(10))
+  expect advice_of(screen) == "Press a and Enter to drop the change at 06:23. Decide by 06:13."
+  expect screen.contains("285 scheduled, 270 advised.")
+
+  desk = Desk(48, 2)
+  expect advice_of(desk.press("a\r" + "n".repeat(8)))
+    == "Press a and Enter to drop the change at 06:35. Decide by 06:25."
+}
+
 // A table's row without its scroll bar, and with one space between its words.
 fn squeezed(row: Str) -> Text { row.trim_suffix("┃").words().list().join(" ") }
 
