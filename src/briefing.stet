@@ -5,6 +5,7 @@ import ./airspace { Block, Grouping }
 import ./app { App, HoldPreview }
 import ./clock { Minute, minute_text, second_text }
 import ./later
+import ./next_step { Step }
 import ./overload { Reason }
 import ./release { Saving }
 import ./schedule { Change, Schedule, handover_minutes }
@@ -31,7 +32,7 @@ pub fn show(app: App, plan: Schedule) {
 
 fn advice(watch: Watch) {
   topic("Scheduled", 2, changes_text(watch.schedule))
-  topic("Advice", 1, next_step(watch))
+  topic("Advice", 1, step_text(watch))
   topic("", 1, comparison(watch, watch.advised, "advised"))
 }
 
@@ -179,22 +180,18 @@ fn proposal_text(watch: Watch, proposal: Proposal) -> Text {
   "{grouping.title()} from {from}, {grouping.controllers()} staff. [ and ] move it."
 }
 
-// The first way in which the advice differs from what's booked.
-fn next_step(watch: Watch) -> Text {
-  (booked, advised) = (watch.schedule.booked, watch.advised.booked)
-  added = advised.first_where(change => not booked.has(change))
-  if booked.first_where(change => not advised.has(change)) is some(dropped) {
-    (time, decide) = (minute_text(dropped.at), deadline(watch, dropped))
-
-    // The key that cancels can reach only the last change.
-    remove = if booked.last() == dropped { "Cancel" } else { "Press a and Enter to drop" }
-    later = added else return "{remove} the change at {time}. {decide}"
-    if dropped.at <= later.at { return "Replace {time} with {change_text(later)}. {decide}" }
+fn step_text(watch: Watch) -> Text {
+  match Step.toward(watch.advised, watch.schedule) {
+    :keep => "Keep to the schedule."
+    :add(added) => {
+      action = action_between(watch.advised.grouping_at(added.at - 1), added.grouping)
+      "{action} {added.grouping.title()} at {minute_text(added.at)}. {deadline(watch, added)}"
+    }
+    :replace(dropped, added) =>
+      "Replace {minute_text(dropped.at)} with {change_text(added)}. {deadline(watch, dropped)}"
+    :cancel(dropped) => "Cancel the change at {minute_text(dropped.at)}. {deadline(watch, dropped)}"
+    :drop(dropped) => "Press a and Enter to drop the change at {minute_text(dropped.at)}. {deadline(watch, dropped)}"
   }
-
-  change = added else return "Keep to the schedule."
-  action = action_between(watch.advised.grouping_at(change.at - 1), change.grouping)
-  "{action} {change.grouping.title()} at {minute_text(change.at)}. {deadline(watch, change)}"
 }
 
 fn action_between(before: Grouping, after: Grouping) -> Str {

@@ -565,6 +565,54 @@ test "the advice says how to drop a change that can be neither replaced nor canc
     == "Press a and Enter to drop the change at 06:35. Decide by 06:25."
 }
 
+// The booked changes, in the Scheduled line's words.
+fn Desk.booked(self) -> List<Text> {
+  @app.watch.schedule.booked.map(change => "{minute_text(change.at)} {change.grouping.title()}")
+}
+
+// Presses the keys that the Advice line's words call for, and expects the change that they name.
+fn Desk.follow_advice(edit self) {
+  (before, advice) = (@booked(), advice_of(@screen()))
+  var dropped: Str? = none, added: (Str, Str)? = none
+  match advice.cut('.').0.words().list() {
+    ["Keep", ..] => expect @app.watch.schedule == @app.watch.advised
+    ["Cancel", .., time] => (dropped, _) = (time, @press("x"))
+    ["Press", "a", "and", "Enter", .., time] => (dropped, _) = (time, @press("a\r"))
+    ["Replace", old_time, "with", time, title] => (dropped, added) = (old_time, (title, time))
+    [_, "into" | "as", title, "at", time] => added = (title, time)
+    else => panic("can't follow {advice}")
+  }
+
+  if added is some((title, time)) {
+    _ = @schedule(title, time)
+    expect @booked().has("{time} {title}") and not before.has("{time} {title}")
+  }
+
+  if dropped is some(time) {
+    expect before.any(change => change.starts_with(time) and not @booked().has(change))
+  }
+}
+
+// The manager may take the whole advice, then books a change of their own, and lets time pass.
+data Detour { takes_advice: Bool, ahead: u8, groupings: u8, minutes: u8 }
+type Detours = List<Detour> where 1 <= it.size <= 4
+
+test "doing just what the Advice line says makes the change that it names" (
+  exercise: Exercise,
+  staff: Staff,
+  detours: Detours,
+) {
+  set_time_limit(120s)
+  var desk = Desk(exercise, staff)
+  for detour in detours {
+    if detour.takes_advice { _ = desk.press("a\r") }
+    desk.app.move_cursor(desk.app.watch.now() + detour.ahead % 60 - desk.app.cursor)
+    _ = desk.press("g".repeat(detour.groupings % Grouping.all.size) + "\r")
+    for _ in 0..detour.minutes % 15 { desk.app.advance() }
+    for _ in 0..2 { desk.follow_advice() }
+  }
+}
+
 // A table's row without its scroll bar, and with one space between its words.
 fn squeezed(row: Str) -> Text { row.trim_suffix("┃").words().list().join(" ") }
 
