@@ -17,6 +17,7 @@ None.
 11. The feed announces the same updates at the same times, whatever is held.
 12. What Enter sets after `u` is what was previewed, and the preview's counts of flights and minutes are true.
 13. `u` releases a hold or leaves it whole. It never adds, lengthens or shortens one.
+14. Doing just what the Advice line says always makes the change that it names.
 
 ## Other rules
 - There's one made-up airspace. The staff available is one number, which holds until the manager changes it.
@@ -32,7 +33,8 @@ None.
 - Scheduling a grouping replaces any scheduled change that's less than ten minutes from it. Scheduling the advice replaces them all. A preview says which would go.
 - A list of changes that's too long for its two rows ends in an ellipsis. The chart still draws them all.
 - Only the two latest updates are shown, even if a minute has more.
-- `x` cancels only the last change. An earlier one goes by being replaced.
+- `x` cancels only the last change. An earlier one goes by being replaced, or by scheduling the advice.
+- The Advice line says "Replace" only where scheduling the new change by hand removes the named one and puts the new one in. Otherwise it says to cancel the old one if that's the last, or else to press `a` and Enter. The keys that it calls for work on the chart.
 - Nothing is scheduled unless the manager presses Enter.
 - Staff can't be reduced below what the open grouping or a scheduled one needs.
 - The clock waits, and the header says "WAITING", during a preview, and while the flight list, the departures or the help is open.

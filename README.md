@@ -92,6 +92,7 @@ The proofs are about the values that the program works out. Turning them into wo
 - Recommending, scheduling or canceling never alters what's worked before a handover could finish, and handovers never overlap.
 - A scheduled grouping is worked from the minute that was asked for, or from the earliest that a handover allows. It replaces the changes that are less than a handover from it, and the others keep their effect.
 - Canceling removes only the last change. Neither the clock nor a change of staff alters what's scheduled.
+- The step that's picked for the Advice line does what it names. Scheduling a replacement puts it in and takes the named change out, a change to cancel is the last one, and a change to drop isn't in the advice. A grouping to add is worked from its minute.
 - No schedule that the manager could choose, including the present one, has fewer flight-minutes over capacity than the advice. That's for this hour's forecast, with the holds as they are. It says nothing of other holds, later updates or the hour after.
 
 **Overloads**
@@ -113,6 +114,7 @@ The proofs are about the values that the program works out. Turning them into wo
 ## What's only tested
 - That the Overload row and the Unavoidable line show those values. They're compared with a plain model on every page, through a rush in six exercises, after random keys, and on terminals down to 27 by 12 and 77 by 2.
 - The advice's choice among plans with equal overload, and the words that describe it, including how much it leaves of the selected block's overload.
+- That the Advice line's words are those of its step. A test reads them and presses the keys, after random changes to the schedule.
 - That Enter schedules the grouping or advice that's being previewed, and that no other key does.
 - That a change which would change nothing is dropped from the schedule.
 - The peaks, the list of flights as it's drawn, and the place and manner of each entry and exit.
@@ -135,6 +137,7 @@ Every suggestion of holds is checked before it's shown: the holds are allowed, t
 | airways, feed | The made-up flights and their updates |
 | route, traffic, forecast | Entries and exits, holds, and the counts that follow from them |
 | schedule, advice, overload, peaks | The rules on staff and notice, the recommendation, and what it leaves |
+| next_step | What the Advice line tells the manager to do first |
 | suggestion, release, later | The suggested holds, releasing all the holds, and the overload after the hour |
 | proofs/advice | Why no plan has less overload than the advice |
 | watch, app | The state of an exercise, and of the display |

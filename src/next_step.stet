@@ -16,8 +16,7 @@ pub fn Step.toward(advised: Schedule, plan: Schedule) -> Step {
   claim match result {
     :keep => plan.booked.all(change => advised.booked.has(change))
       and advised.booked.all(change => plan.booked.has(change))
-    :add(added) => plan.with_change(added.at, added.grouping) is some(changed)
-      and changed.grouping_at(added.at) == added.grouping
+    :add(added) => advised.booked.has(added) and not plan.booked.has(added)
     :replace(dropped, added) => plan.with_change(added.at, added.grouping) is some(changed)
       and changed.booked.has(added)
       and plan.booked.has(dropped)
@@ -26,13 +25,27 @@ pub fn Step.toward(advised: Schedule, plan: Schedule) -> Step {
     :drop(dropped) => plan.booked.has(dropped) and not advised.booked.has(dropped)
   }
 
+  claim every added: Change {
+    if plan.with_change(added.at, added.grouping) returns changed {
+      if result == :add(added) { changed?.worked_at(added.at) == added.grouping }
+    }
+  }
+
   missing = advised.booked.first_where(change => not plan.booked.has(change))
   if plan.booked.first_where(change => not advised.booked.has(change)) is some(dropped) {
     added = missing else return removal(plan, dropped)
-    if dropped.at <= added.at { return :replace(dropped, added) }
+    if added.at < dropped.at { return :add(added) }
+    if replaces(plan, dropped, added) { return :replace(dropped, added) }
+    return removal(plan, dropped)
   }
 
   :add(missing else return :keep)
+}
+
+// Whether scheduling `added` would put it in, and take `dropped` out.
+fn replaces(plan: Schedule, dropped: Change, added: Change) -> Bool {
+  changed = plan.with_change(added.at, added.grouping) else return false
+  changed.booked.has(added) and not changed.booked.has(dropped)
 }
 
 // Canceling can reach only the last change.

@@ -382,7 +382,9 @@ test "looking at a preview's peak doesn't move the change" {
 
 test "the advice names a change that should be replaced or canceled" {
   var desk = Desk()
-  expect desk.press("G\r").contains("Replace 06:10 with 06:23 WEST/NORTH/SOUTH. Decide NOW.")
+  expect desk.press("G\r").contains("Cancel the change at 06:10. Decide NOW.")
+  expect desk.press("x..G\r")
+    .contains("Replace 06:20 with 06:23 WEST/NORTH/SOUTH. Decide by 06:10.")
 
   desk = Desk(staff: 2)
   expect desk.press("a\r.....G\r").contains("Cancel the change at 06:50. Decide by 06:40.")
