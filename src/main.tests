@@ -52,6 +52,15 @@ test "the options choose the exercise, the staff and the pace" {
   for part in ["#7", "1 of 2 staff", "06:03 running"] { expect last_screen().contains(part) }
 }
 
+test "a look at the flight list stops the minute, and doesn't restart it" {
+  run_as_written()
+  (time, clock) = each((900ms, "06:00"), (1100ms, "06:01"), (5900ms, "06:01"), (6100ms, "06:02"))
+  Stdin.after(4s, "f")
+  Stdin.after(24s, "f")
+  Stdin.after(24s + time, "q")
+  expect main() == 0 and last_screen().contains("{clock} running")
+}
+
 test "an option that's out of range is refused" {
   Env.arguments = [each("--staff=0", "--staff=7", "--pace=0s", "--exercise=-1")]
   expect main() == 2

@@ -31,10 +31,12 @@ fn Desk.press(edit self, keys: Str) -> Text {
   @screen()
 }
 
-fn Desk.wait_a_minute(edit self) -> Text {
-  @session.advance(test_pace)
+fn Desk.wait(edit self, time: Duration) -> Text {
+  @session.advance(time)
   @screen()
 }
+
+fn Desk.wait_a_minute(edit self) -> Text { @wait(test_pace) }
 
 test "the clock runs until it's paused, and n steps it" {
   var desk = Desk()
@@ -43,6 +45,29 @@ test "the clock runs until it's paused, and n steps it" {
   _ = desk.press(" ")
   expect desk.wait_a_minute().contains("06:01 PAUSED")
   expect desk.press("nn").contains("06:03 PAUSED")
+}
+
+// Each pair of keys stops the clock, and then starts it again.
+const stops: [(Str, Str)] = [
+  ("f", "f"),
+  (" ", " "),
+  ("d", "d"),
+  ("?", "?"),
+  ("g", escape),
+  ("a", "\r"),
+]
+
+test "the clock carries on from where it had got to in the minute" {
+  (stop, start) = each(stops)
+  var desk = Desk()
+  _ = desk.wait(4s)
+  _ = desk.press(stop)
+  _ = desk.wait(20s)
+  expect desk.press(start).contains("06:00 running")
+  expect desk.wait(999ms).contains("06:00 running")
+  expect desk.wait(1ms).contains("06:01 running")
+  expect desk.wait(4999ms).contains("06:01 running")
+  expect desk.wait(1ms).contains("06:02 running")
 }
 
 test "the latest flight update is shown" {
