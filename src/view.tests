@@ -70,6 +70,24 @@ test "the clock carries on from where it had got to in the minute" {
   expect desk.wait(1ms).contains("06:02 running")
 }
 
+// So many tenths of a second pass, and then a key is pressed.
+type Tenths = Int where 0 <= it <= 50
+type TimedChoices = List<(Tenths, u8)> where it.size <= 60
+
+test "a minute passes for each pace of running time, whatever stops the clock" (
+  choices: TimedChoices,
+) {
+  set_time_limit(120s)
+  keys = [" ", "  ", "f", "ff", "d", "?", "g", "a", "h", "x", "p", "\r", escape, escape]
+  var desk = Desk(staff: 2), running_time = 0s
+  for (tenths, choice) in choices {
+    if desk.screen().lines()[0].contains("running") { running_time += 100ms * tenths }
+    _ = desk.wait(100ms * tenths)
+    expect desk.app.watch.now() == 360 + running_time / test_pace
+    _ = desk.press(keys[choice % keys.size])
+  }
+}
+
 test "the latest flight update is shown" {
   var desk = Desk()
   screen = desk.press("nnnnn")
