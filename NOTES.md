@@ -18,6 +18,7 @@ None.
 12. What Enter sets after `u` is what was previewed, and the preview's counts of flights and minutes are true.
 13. `u` releases a hold or leaves it whole. It never adds, lengthens or shortens one.
 14. Doing just what the Advice line says always makes the change that it names.
+15. A minute lasts one pace of running time, however often the clock is paused or waits. Time spent paused or waiting is never made up.
 
 ## Other rules
 - There's one made-up airspace. The staff available is one number, which holds until the manager changes it.
@@ -38,6 +39,8 @@ None.
 - Nothing is scheduled unless the manager presses Enter.
 - Staff can't be reduced below what the open grouping or a scheduled one needs.
 - The clock waits, and the header says "WAITING", during a preview, and while the flight list, the departures or the help is open.
+- `n` ends the present minute at once, and the next one lasts a whole pace.
+- Whole minutes that are missed while the program is suspended or busy are skipped, and the clock moves on by just one.
 - Every exercise starts at 06:00 with all the sectors combined, has a rush every two hours, and runs until the manager quits. Nothing is saved.
 - An update never changes where a flight has already been.
 - The chart names a block only where its whole name fits between the overload digits. The legend on the left always names the blocks at the cursor.

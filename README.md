@@ -6,7 +6,7 @@ A watch manager's training display, for a terminal of at least 80 by 24. It proj
     tmp/main
     tmp/main --exercise 3 --staff 3 --pace 2s
 
-An exercise number always gives the same traffic. `--pace` is how long one of its minutes lasts.
+An exercise number always gives the same traffic. `--pace` is how long one of its minutes lasts. After a pause, a page or a preview, the clock carries on from where it had got to in that minute.
 
 This is the first exercise after `a` and Enter have scheduled the advice, and `p` has been pressed three times:
 
@@ -123,6 +123,7 @@ The proofs are about the values that the program works out. Turning them into wo
 - That the preview of `u` shows the counts for its own release, and how many flights stay held. They're compared with the take-off times through a rush in three exercises.
 - The Departures page, the count of held flights, and the reason that's given when a flight can't be held.
 - The made-up flights, that an update's news describes its new route and leaves the past alone, and that the clock changes the traffic only through the feed.
+- That a minute passes for each pace of running time, between random keys that stop and start the clock.
 - The keys, all else that's drawn, and that a whole day runs without a panic.
 
 ## What's checked at run time
@@ -140,5 +141,5 @@ Every suggestion of holds is checked before it's shown: the holds are allowed, t
 | next_step | What the Advice line tells the manager to do first |
 | suggestion, release, later | The suggested holds, releasing all the holds, and the overload after the hour |
 | proofs/advice | Why no plan has less overload than the advice |
-| watch, app | The state of an exercise, and of the display |
+| watch, app, stopwatch | The state of an exercise and of the display, and how long the minute has run |
 | main, view, chart, briefing, flight_list, departures, help, styles | The terminal, the keys and the drawing |

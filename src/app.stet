@@ -4,6 +4,7 @@ import ./clock { Minute, minute_text, second_text }
 import ./peaks { Peak }
 import ./release { can_release, is_released, releases }
 import ./schedule { Change, Schedule, Staff }
+import ./stopwatch { Stopwatch }
 import ./suggestion { helps, suggest }
 import ./traffic { Flight, Hold, Holds, hold_notice_minutes, moves_with_notice }
 import ./watch { Proposal, Watch }
@@ -31,6 +32,7 @@ pub type App {
   pub page: Page = :chart,
   pub flight_row: Size = 0,
   pub is_paused: Bool = false,
+  pub stopwatch: Stopwatch = Stopwatch.new(),
   // What the last key did, or why it did nothing.
   pub notice: Text = "",
 }

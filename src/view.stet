@@ -9,6 +9,7 @@ import ./departures
 import ./flight_list
 import ./help
 import ./schedule { Schedule, handover_minutes }
+import ./stopwatch { Stopwatch }
 import ./styles
 import ./watch { Watch }
 
@@ -19,14 +20,26 @@ pub fn show(edit app: App, pace: Duration) {
   // Only Enter confirms a preview, which is the one way to set a hold.
   claim before App.confirm_preview(_) { last ui.is_pressed(key: :enter) returned true }
 
-  if not app.is_paused and not app.is_waiting() and ui.every("minute", pace) { app.advance() }
-
+  run_clock(edit app, pace)
   ui.with_size((columns, rows) => lay_out(edit app, columns, rows))
 
   cursor_keys(edit app)
   if app.page is :chart { chart_keys(edit app) } else { page_keys(edit app) }
   if ui.is_pressed(:char('?'), help: "help") { app.toggle_page(:help) }
   if ui.is_pressed(:char('q'), help: "quit") { ui.quit() }
+}
+
+// The view runs again after each key, so the stopwatch stops and starts at the key's own time.
+fn run_clock(edit app: App, pace: Duration) {
+  now = ui.elapsed()
+  if app.is_paused or app.is_waiting() { return app.stopwatch.stop(now) }
+  app.stopwatch.start(now)
+
+  // A new name or delay is a new timer, so it counts from when the stopwatch last started.
+  if ui.after("minute {app.watch.now()}", pace - app.stopwatch.counted) {
+    app.advance()
+    app.stopwatch.lap(now, pace)
+  }
 }
 
 // The overload marks and their summary come first on a small terminal. What's above them is drawn
@@ -90,7 +103,11 @@ fn page_keys(edit app: App) {
 fn watch_keys(edit app: App) {
   if ui.is_pressed(:char('a'), help: "advice") { app.preview_advice() }
   if ui.is_pressed(:char(' '), help: "pause") { app.is_paused = not app.is_paused }
-  if ui.is_pressed(:char('n')) { app.advance() }
+  if ui.is_pressed(:char('n')) {
+    app.advance()
+    app.stopwatch = Stopwatch.new()
+  }
+
   if ui.is_pressed(:char('x')) { app.cancel_last() }
   if ui.is_pressed(:char('+')) { app.change_staff(1) }
   if ui.is_pressed(:char('-')) { app.change_staff(-1) }

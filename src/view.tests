@@ -70,6 +70,32 @@ test "the clock carries on from where it had got to in the minute" {
   expect desk.wait(1ms).contains("06:02 running")
 }
 
+test "the minute that n steps to lasts a whole pace" {
+  var desk = Desk()
+  _ = desk.wait(4s)
+  _ = desk.press(each("n", " n "))
+  expect desk.wait(4999ms).contains("06:01 running")
+  expect desk.wait(1ms).contains("06:02 running")
+}
+
+test "a minute that ends late doesn't delay the next, and missed ones aren't made up" {
+  var desk = Desk()
+  expect desk.wait(each(6s, 61s)).contains("06:01 running")
+  expect desk.wait(3999ms).contains("06:01 running")
+  expect desk.wait(1ms).contains("06:02 running")
+}
+
+test "a minute isn't lost if a key stops the clock just as it's due" {
+  late = each(0s, 1s)
+  var desk = Desk()
+  desk.session.advance(test_pace + late)
+  _ = desk.press("f")
+  _ = desk.wait(20s)
+  _ = desk.press("f")
+  expect desk.wait(3999ms - late).contains("06:01 running")
+  expect desk.wait(1001ms).contains("06:02 running")
+}
+
 // So many tenths of a second pass, and then a key is pressed.
 type Tenths = Int where 0 <= it <= 50
 type TimedChoices = List<(Tenths, u8)> where it.size <= 60
