@@ -9,7 +9,7 @@ fn suggested(watch: Watch) -> List<(Text, Int)> {
 
 test "the suggested holds clear the first exercise, and then there's nothing to add" {
   watch = Watch.new(1, 4)
-  expect suggested(watch) == [("GUL1501", 1), ("KES2607", 3), ("KES4292", 9), ("SKU7762", 3)]
+  expect suggested(watch) == [("KES2607", 3), ("KES4292", 9), ("SKU7762", 3)]
 
   held = try watch.with_holds(try suggest(watch))
   expect held.advised_excess() == 0 and suggest(held) is none

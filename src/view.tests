@@ -904,12 +904,12 @@ test "r previews the suggested holds, and Enter sets them and schedules nothing"
   var desk = Desk()
   var screen = desk.press(each("r", "gr", "dhr", "r[]]0"))
   expect wrapped_rows(screen, "PREVIEW", 13)
-    == ["Hold GUL1501 1 min, KES2607 3 min, KES4292 9 min,", "SKU7762 3 min."]
+    == ["Hold KES2607 3 min, KES4292 9 min, SKU7762 3 min."]
   expect figures(screen) == ["8 to 0", "0 to 0"] and screen.contains("None this hour")
   expect desk.app.watch == Watch.new(1, 4)
 
   screen = desk.press("\r")
-  expect screen.contains("4 flights held for 16 min") and screen.contains("None this hour")
+  expect screen.contains("3 flights held for 15 min") and screen.contains("None this hour")
   expect desk.app.watch.schedule == Schedule.new(360, 4)
   expect desk.press("r").contains("No holds to suggest") and desk.app.preview is none
 }
@@ -926,6 +926,23 @@ test "r leaves the overload that holds would only push past the hour" {
     "No holds to suggest: none cuts the overload without adding to a later one."
   )
   expect screen.contains("27 advised.") and desk.app.preview is none
+}
+
+fn Desk.hold_of(self, callsign: Str) -> Int {
+  @app.watch.traffic.find(callsign)?.hold else panic("the flight is known")
+}
+
+test "r leaves out a hold that its other picks make needless" {
+  var desk = Desk(28, 2)
+  expect figures(desk.press("r")) == ["547 to 364", "8 to 0"]
+  expect desk.press("\r").contains("13 flights held for 243 min") and desk.hold_of("HRN4767") == 0
+
+  desk = Desk(34, 2)
+  expect figures(desk.press("r")) == ["486 to 286", "6 to 0"]
+  expect desk.press("\r").contains("22 flights held for 235 min")
+  for callsign in ["ALB7183", "GUL2255", "GUL6554", "SKU7660"] {
+    expect desk.hold_of(callsign) == 0
+  }
 }
 
 test "every suggested hold can be read at 80 by 24, however many there are" {
@@ -969,7 +986,7 @@ test "u says when there's nothing to release, and leaves the open preview" {
   desk = Desk()
   screen = desk.press("ru")
   expect screen.contains(nothing) and screen.contains("06:00 WAITING")
-  expect desk.press("\r").contains("4 flights held for 16 min")
+  expect desk.press("\r").contains("3 flights held for 15 min")
   expect desk.press("d").contains("06:00 WAITING")
   expect desk.press("d ").contains("06:00 PAUSED")
 }
@@ -979,21 +996,20 @@ test "u previews releasing every hold, which d marks, and Esc changes nothing" {
   _ = desk.press("r\r")
   watch = copy desk.app.watch
   screen = desk.press(each("u", "du", "au", "dh]]u", "uu"))
-  expect preview_text(screen) == ["Release 4 flights, which saves 16 min of hold. d marks each."]
+  expect preview_text(screen) == ["Release 3 flights, which saves 15 min of hold. d marks each."]
   expect figures(screen) == ["0 to 8, WORSE", "0 to 0"] and screen.contains("▶ALL")
   for key in ["]", "[", "0"] { expect desk.press(key) == screen }
   expect desk.wait_a_minute() == screen
 
   expect desk.press("d").contains("h hold  u release all")
   expect desk.all_departure_rows().filter(row => row.ends_with("PREVIEW")) == [
-    "GUL1501 Norham 06:31:46 none PREVIEW",
     "KES2607 Norham 06:35:05 none PREVIEW",
     "KES4292 Westport 06:41:26 none PREVIEW",
     "SKU7762 Westport 06:48:26 none PREVIEW",
   ]
 
   _ = desk.press(escape)
-  expect desk.press(escape).contains("4 flights held for 16 min")
+  expect desk.press(escape).contains("3 flights held for 15 min")
   expect desk.app.preview is none and desk.app.watch == watch
 }
 
@@ -1019,8 +1035,7 @@ test "when more staff arrive, u clears the way for a fresh suggestion" {
   screen = desk.press("+++u")
   expect preview_text(screen) == ["Release 17 flights, which saves 300 min of hold. d marks each."]
   expect figures(screen) == ["17 to 8", "0 to 0"]
-  expect preview_text(desk.press("\rr"))
-    == ["Hold GUL1501 1 min, KES2607 3 min, KES4292 9 min,", "SKU7762 3 min."]
+  expect preview_text(desk.press("\rr")) == ["Hold KES2607 3 min, KES4292 9 min, SKU7762 3 min."]
 }
 
 fn Desk.take_off(self, callsign: Str) -> Text {
