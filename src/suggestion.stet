@@ -137,9 +137,34 @@ pub spec fn helps(held: Watch, watch: Watch) -> Bool {
     and later.adds_nothing(held.traffic, watch.traffic, watch.schedule.now)
 }
 
+fn without(holds: Holds, callsign: Text) -> Holds {
+  claim every other: Text {
+    result.get(other) == if other == callsign { none } else { holds.get(other) }
+  }
+
+  var rest = copy holds
+  _ = rest.swap_remove(callsign)
+  rest
+}
+
+// Neither the advice's overload in the hour, nor any sector's after it, is higher than in `held`.
+spec fn is_as_good(other: Watch, held: Watch) -> Bool {
+  opaque
+  other.forecast.flight_minutes_over(other.advised)
+      <= held.forecast.flight_minutes_over(held.advised)
+    and later.adds_nothing(other.traffic, held.traffic, held.schedule.now)
+}
+
 // The new and longer holds to suggest, or none if no hold removes any overload.
 pub fn suggest(watch: Watch) -> Holds? {
   claim if result is some(holds) { watch.with_holds(holds) is some(held) and helps(held, watch) }
+
+  // No flight is held for nothing: it's worse to leave out any one hold, and keep the rest.
+  claim if result is some(holds) and watch.with_holds(holds) is some(held) {
+    every callsign, _ in holds {
+      watch.with_holds(without(holds, callsign)) is some(rest) and not is_as_good(rest, held)
+    }
+  }
 
   holds = search(watch)
   if holds.is_empty() { return none }
