@@ -69,7 +69,7 @@ While holds are previewed, the chart, the lists and the Unavoidable line are as 
  Later       Flight-minutes over capacity in single sectors: 8 to 13, WORSE
 ```
 
-`r` keeps taking the new or longer hold that removes the most overload for each added minute, until none removes any. It never takes one that adds to a single sector's overload after the hour. If there are too many to name, `d` marks them all.
+`r` keeps taking the new or longer hold that removes the most overload for each added minute, until none removes any. It never takes one that adds to a single sector's overload after the hour. It then leaves out any hold that the others have made needless, one at a time, starting with the one that adds the most minutes. If there are too many to name, `d` marks them all.
 
 The later figure is for single sectors. With few staff, it can miss overload that holds push into a combined block after the hour.
 
@@ -107,6 +107,7 @@ The proofs are about the values that the program works out. Turning them into wo
 - Holds are accepted just when each is for a departure whose old and new take-offs are both at least ten minutes away. They change no other flight, and leave the schedule alone.
 - An announced delay shortens a hold by as many minutes, down to none. A cancellation ends it, and any other update keeps it.
 - Apart from the clock, only Enter changes the traffic. After a preview of holds, it sets just the traffic, forecast and advice that were previewed.
+- No suggested hold is needless. Leaving out any one of them, and keeping the rest, raises the advice's overload in the hour or a single sector's in a later minute.
 - `u` previews releasing just the holds that can go with ten minutes' notice. The other flights keep theirs, so it never adds or lengthens one. If none can go, the open preview stays.
 - A release's counts are the flights that lose a hold, and the minutes of those holds.
 - The later figure is the single sectors' flight-minutes over capacity, from the end of the hour until the last known flight has gone.

@@ -147,29 +147,67 @@ fn without(holds: Holds, callsign: Text) -> Holds {
   rest
 }
 
-// Neither the advice's overload in the hour, nor any sector's after it, is higher than in `held`.
-spec fn is_as_good(other: Watch, held: Watch) -> Bool {
+// Leaving out the flight's hold, and keeping the rest, raises the advice's overload in the hour or
+// a single sector's after it.
+spec fn is_needed(watch: Watch, holds: Holds, callsign: Text) -> Bool {
   opaque
-  other.forecast.flight_minutes_over(other.advised)
-      <= held.forecast.flight_minutes_over(held.advised)
-    and later.adds_nothing(other.traffic, held.traffic, held.schedule.now)
+  watch.with_holds(holds) is some(held)
+    and watch.with_holds(without(holds, callsign)) is some(rest)
+    and (rest.forecast.flight_minutes_over(rest.advised)
+        > held.forecast.flight_minutes_over(held.advised)
+      or not later.adds_nothing(rest.traffic, held.traffic, watch.schedule.now))
+}
+
+fn outcome(watch: Watch, holds: Holds) -> Watch {
+  watch.with_holds(holds) else panic("the search tried a hold that isn't allowed")
+}
+
+fn added_minutes(watch: Watch, holds: Holds, callsign: Str) -> Int {
+  holds[callsign] - (watch.traffic.find(callsign)?.hold else panic("a held flight is known"))
+}
+
+// The needless hold that adds the most minutes. A tie goes to the first callsign.
+fn most_needless(watch: Watch, holds: Holds) -> Text? {
+  claim if result is none {
+    every callsign, _ in holds { is_needed(watch, holds, callsign) }
+  }
+
+  held = outcome(watch, holds)
+  for callsign in holds.keys().sorted_by(each => (-added_minutes(watch, holds, each), each[..])) {
+    rest = outcome(watch, without(holds, callsign))
+    if rest.advised_excess() <= held.advised_excess()
+        and is_no_worse(rest.traffic, held.traffic, watch.now()) {
+      return callsign
+    }
+
+    prove is_needed(watch, holds, callsign)
+  }
+
+  none
+}
+
+// Leaving out one hold can make another needed, or needless, so the rest are judged afresh.
+fn without_needless(watch: Watch, take holds: Holds) -> Holds {
+  claim every callsign, _ in result { is_needed(watch, result, callsign) }
+
+  while most_needless(watch, holds) is some(callsign) { holds = without(holds, callsign) }
+  holds
 }
 
 // The new and longer holds to suggest, or none if no hold removes any overload.
 pub fn suggest(watch: Watch) -> Holds? {
   claim if result is some(holds) { watch.with_holds(holds) is some(held) and helps(held, watch) }
 
-  // No flight is held for nothing: it's worse to leave out any one hold, and keep the rest.
-  claim if result is some(holds) and watch.with_holds(holds) is some(held) {
-    every callsign, _ in holds {
-      watch.with_holds(without(holds, callsign)) is some(rest) and not is_as_good(rest, held)
-    }
+  // No flight is held for nothing.
+  claim if result is some(holds) {
+    every callsign, _ in holds { is_needed(watch, holds, callsign) }
   }
 
-  holds = search(watch)
-  if holds.is_empty() { return none }
+  picks = search(watch)
+  if picks.is_empty() { return none }
 
-  held = watch.with_holds(holds) else panic("the search suggested a hold that isn't allowed")
+  holds = without_needless(watch, picks)
+  held = outcome(watch, holds)
   if held.advised_excess() >= watch.advised_excess()
       or not is_no_worse(held.traffic, watch.traffic, watch.now()) {
     panic("the search suggested holds that don't help")

@@ -1,6 +1,6 @@
 import ./airways { Exercise }
 import ./schedule { Staff }
-import ./traffic { Traffic }
+import ./traffic { Hold, Traffic }
 
 fn suggested(watch: Watch) -> List<(Text, Int)> {
   holds = suggest(watch) else return []
@@ -79,7 +79,7 @@ fn is_raised_later(after: Table, before: Table) -> Bool {
   }
 }
 
-fn modeled(watch: Watch) -> List<(Text, Int)> {
+fn modeled_picks(watch: Watch) -> List<(Text, Int)> {
   (now, worked) = (watch.now(), worked_parts(watch))
   var table = table_of(watch.traffic, now), holds = Map<Text, Int>()
   var cells = Map<(Text, Int), List<(Int, Int)>>()
@@ -113,6 +113,29 @@ fn modeled(watch: Watch) -> List<(Text, Int)> {
   }
 
   holds.map((callsign, hold) => (callsign, hold)).sorted()
+}
+
+// The preview's figure for the hour, and the counts, with these holds.
+fn previewed(watch: Watch, holds: [(Text, Int)]) -> (Int, Table) {
+  held = watch.with_holds(Map.of(holds, ((callsign, hold)) => (callsign, Hold(hold))))
+    else panic("the model's holds are allowed")
+  (held.advised_excess(), table_of(held.traffic, held.now()))
+}
+
+fn modeled(watch: Watch) -> List<(Text, Int)> {
+  var holds = modeled_picks(watch)
+
+  // The sort is stable, so equals stay in order of callsign.
+  holds.sort_by(((callsign, hold)) => (watch.traffic.find(callsign)?.hold else 0) - hold)
+  loop {
+    (figure, table) = previewed(watch, holds)
+    needless = holds.find_where(left_out => {
+      (rest_figure, rest_table) = previewed(watch, holds.filter(other => other != left_out))
+      rest_figure <= figure and not is_raised_later(rest_table, table)
+    })
+
+    holds.remove(needless else return holds.sorted())
+  }
 }
 
 test "the search agrees with a plain model, as the clock runs and its holds are set" {
