@@ -914,6 +914,9 @@ test "r previews the suggested holds, and Enter sets them and schedules nothing"
   expect desk.press("r").contains("No holds to suggest") and desk.app.preview is none
 }
 
+const no_single_hold =
+  "No single new or longer hold cuts the overload without adding to a later one."
+
 test "r leaves the overload that holds would only push past the hour" {
   var desk = Desk(18)
   var screen = desk.press("r")
@@ -922,9 +925,7 @@ test "r leaves the overload that holds would only push past the hour" {
 
   desk = Desk(4)
   screen = desk.press("r")
-  expect screen.contains(
-    "No holds to suggest: none cuts the overload without adding to a later one."
-  )
+  expect screen.contains(no_single_hold)
   expect screen.contains("27 advised.") and desk.app.preview is none
 }
 
@@ -943,6 +944,27 @@ test "r leaves out a hold that its other picks make needless" {
   for callsign in ["ALB7183", "GUL2255", "GUL6554", "SKU7660"] {
     expect desk.hold_of(callsign) == 0
   }
+}
+
+test "r finds a new hold that helps only if the advice regroups" {
+  set_time_limit(120s)
+  var desk = Desk(30)
+  expect preview_text(desk.press("r")) == ["Hold HRN8591 3 min, WRN5119 19 min."]
+
+  screen = desk.press("\rr")
+  expect screen.contains("Hold PFN7131 19 min.") and figures(screen) == ["3 to 2", "0 to 0"]
+  expect desk.press("\rr").contains(no_single_hold) and desk.app.preview is none
+}
+
+test "r finds a longer hold that helps only if the advice regroups" {
+  set_time_limit(120s)
+  var desk = Desk(48, 2)
+  expect figures(desk.press("r"))[0] == "42 to 1"
+  expect desk.press("\r").contains("8 flights held for 65 min") and desk.hold_of("HRN3084") == 11
+
+  screen = desk.press("r")
+  expect screen.contains("Hold HRN3084 15 min.") and figures(screen) == ["1 to 0", "0 to 0"]
+  expect desk.press("\rr").contains("No holds to suggest: the advice leaves no overload.")
 }
 
 test "every suggested hold can be read at 80 by 24, however many there are" {
