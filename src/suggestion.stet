@@ -3,7 +3,7 @@
 import ./airspace { Block, Grouping }
 import ./clock { Minute }
 import ./later { is_no_worse }
-import ./traffic { Flight, Holds, longest_hold }
+import ./traffic { Flight, Hold, Holds, longest_hold }
 import ./watch { Watch }
 
 // One minute's flights in each block.
@@ -194,6 +194,26 @@ fn without_needless(watch: Watch, take holds: Holds) -> Holds {
   holds
 }
 
+fn only(callsign: Text, hold: Hold) -> Holds {
+  claim every other: Text {
+    result.get(other) == if other == callsign { hold } else { none }
+  }
+
+  Map.of_pairs([(callsign, hold)])
+}
+
+// This hold, by itself, either isn't allowed or doesn't help.
+spec fn is_no_use(watch: Watch, callsign: Text, hold: Hold) -> Bool {
+  opaque
+  not (watch.with_holds(only(callsign, hold)) is some(held) and helps(held, watch))
+}
+
+spec fn has_no_useful_hold(watch: Watch) -> Bool {
+  every flight in watch.traffic.flights {
+    every hold in flight.hold + 1..=20 { is_no_use(watch, flight.callsign, hold) }
+  }
+}
+
 // The new and longer holds to suggest, or none if no hold removes any overload.
 pub fn suggest(watch: Watch) -> Holds? {
   claim if result is some(holds) { watch.with_holds(holds) is some(held) and helps(held, watch) }
@@ -202,6 +222,9 @@ pub fn suggest(watch: Watch) -> Holds? {
   claim if result is some(holds) {
     every callsign, _ in holds { is_needed(watch, holds, callsign) }
   }
+
+  // It's refused only when no single new or longer hold would help.
+  claim if result is none { has_no_useful_hold(watch) }
 
   picks = search(watch)
   if picks.is_empty() { return none }
