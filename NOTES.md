@@ -20,6 +20,7 @@ None.
 14. Doing just what the Advice line says always makes the change that it names.
 15. A minute lasts one pace of running time, however often the clock is paused or waits. Time spent paused or waiting is never made up.
 16. `r` never suggests a needless hold. A hold is needless if leaving it out, and keeping the rest, raises neither the preview's figure for the hour nor any single sector's excess in a later minute.
+17. `r` refuses only when no single permitted new or longer hold would lower the hour's figure without adding to a single sector's later excess.
 
 ## Other rules
 - There's one made-up airspace. The staff available is one number, which holds until the manager changes it.
@@ -52,6 +53,7 @@ None.
 - An announced delay shortens a hold by as many minutes, down to none. A new route or level keeps it, and a cancellation ends it. A held flight counts until it really lands or leaves.
 - A suggestion is built one new or longer hold at a time, under the groupings advised before any preview. Each removes the most overload per added minute. Ties go to fewer added minutes, then the first callsign. None may raise a single sector's excess in any minute after the hour, compared with the holds taken before it.
 - `r` then leaves out the needless hold that adds the most minutes, with ties to the first callsign, and judges the rest afresh until none is needless. A flight that's left out keeps the hold that's already set.
+- If there are no picks under those groupings, `r` weighs each new or longer hold by itself, by the preview's figure for the hour. It suggests the one that removes the most per added minute, with the same ties and the same rule for later minutes.
 - A preview's "after" figure is for the advice as it would be with those holds, which may regroup.
 - A suggestion of more than seven holds names five, and the Departures page marks them all.
 - `u` releases every hold that can be released with ten minutes' notice, and its counts are of those alone. The holds that it says stay are the others on the Departures page. If all of them are too late, there's nothing to release, and it says why.

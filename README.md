@@ -69,7 +69,7 @@ While holds are previewed, the chart, the lists and the Unavoidable line are as 
  Later       Flight-minutes over capacity in single sectors: 8 to 13, WORSE
 ```
 
-`r` keeps taking the new or longer hold that removes the most overload for each added minute, until none removes any. It never takes one that adds to a single sector's overload after the hour. It then leaves out any hold that the others have made needless, one at a time, starting with the one that adds the most minutes. If there are too many to name, `d` marks them all.
+`r` keeps taking the new or longer hold that removes the most overload for each added minute, until none removes any. It never takes one that adds to a single sector's overload after the hour. It then leaves out any hold that the others have made needless, one at a time, starting with the one that adds the most minutes. If there are too many to name, `d` marks them all. If no hold helps under the groupings already advised, it previews the best single hold that helps once the advice regroups.
 
 The later figure is for single sectors. With few staff, it can miss overload that holds push into a combined block after the hour.
 
@@ -108,6 +108,7 @@ The proofs are about the values that the program works out. Turning them into wo
 - An announced delay shortens a hold by as many minutes, down to none. A cancellation ends it, and any other update keeps it.
 - Apart from the clock, only Enter changes the traffic. After a preview of holds, it sets just the traffic, forecast and advice that were previewed.
 - No suggested hold is needless. Leaving out any one of them, and keeping the rest, raises the advice's overload in the hour or a single sector's in a later minute.
+- There's no suggestion only when no single new or longer hold that's allowed would lower the advice's overload in the hour without adding to a single sector's in a later minute. Two holds together, or a shorter one, may still help.
 - `u` previews releasing just the holds that can go with ten minutes' notice. The other flights keep theirs, so it never adds or lengthens one. If none can go, the open preview stays.
 - A release's counts are the flights that lose a hold, and the minutes of those holds.
 - The later figure is the single sectors' flight-minutes over capacity, from the end of the hour until the last known flight has gone.
@@ -119,7 +120,7 @@ The proofs are about the values that the program works out. Turning them into wo
 - That Enter schedules the grouping or advice that's being previewed, and that no other key does.
 - That a change which would change nothing is dropped from the schedule.
 - The peaks, the list of flights as it's drawn, and the place and manner of each entry and exit.
-- Which holds are suggested, and that some are found whenever one would help under the groupings already advised. They're compared with a plain model in six exercises. `r` misses a hold that helps only if the advice regroups, so one may exist even when it finds none.
+- Which holds are picked, and which needless one is left out first. They're compared with a plain model in nine exercises.
 - That the feed announces the same updates whatever is held, and that a delay's minutes are the ones in its news.
 - That the preview of `u` shows the counts for its own release, and how many flights stay held. They're compared with the take-off times through a rush in three exercises.
 - The Departures page, the count of held flights, and the reason that's given when a flight can't be held.

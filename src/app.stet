@@ -165,7 +165,7 @@ pub fn App.preview_suggestion(edit self) {
     @notice = if @watch.advised_excess() == 0 {
       "No holds to suggest: the advice leaves no overload."
     } else {
-      "No holds to suggest: none cuts the overload without adding to a later one."
+      "No single new or longer hold cuts the overload without adding to a later one."
     }
 
     return

@@ -106,6 +106,9 @@ pub fn Forecast.strain(self, block: Block, minute: Minute) -> Int {
 // The most by which the block, or any block inside it, is over its capacity.
 pub spec fn Forecast.block_over(self, block: Block, minute: Int) -> Int {
   opaque
+
+  claim result >= 0
+
   counts = @counts.get(minute - @start) else return 0
   max(surplus(counts, @bottlenecks[minute - @start][Int(block)]), 0)
 }
@@ -141,10 +144,15 @@ pub fn Forecast.is_busy(self, block: Block, minute: Minute) -> Bool { @strain(bl
 // The flights beyond capacity in all of a grouping's blocks. There are none outside the hour.
 pub spec fn Forecast.flights_over(self, grouping: Grouping, minute: Int) -> Int {
   opaque
+
+  claim result >= 0
+
   grouping.blocks.sum(block => @block_over(block, minute))
 }
 
 pub spec fn Forecast.flight_minutes_over(self, plan: Schedule) -> Int {
+  claim result >= 0
+
   range_list(@start, @start + @counts.size)
     .sum(minute => @flights_over(plan.worked_at(minute), minute))
 }

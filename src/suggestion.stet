@@ -1,9 +1,9 @@
-// Suggests holds for the overload that the advice leaves. Each step weighs every hold of every
-// departure, so the search keeps its own counts, and its answer is checked against the real ones.
+// Suggests holds for the overload that the advice leaves. Each step of the search weighs every hold
+// of every departure, so it keeps its own counts. All that follows it uses the preview's figures.
 import ./airspace { Block, Grouping }
 import ./clock { Minute }
 import ./later { is_no_worse }
-import ./traffic { Flight, Hold, Holds, longest_hold }
+import ./traffic { Flight, Hold, Holds, longest_hold, may_hold }
 import ./watch { Watch }
 
 // One minute's flights in each block.
@@ -92,8 +92,9 @@ fn Outlook.relief(self, departure: Departure, added: Int) -> Int? {
 // `added` more minutes for the departure at `position` remove so many flight-minutes.
 data Step { position: Size, added: Int, removed: Int }
 
-// The most removed for each added minute wins, and then the fewest added.
-fn Step.beats(self, other: Step) -> Bool {
+// It has to remove some. The most removed for each added minute wins, and then the fewest added.
+fn Step.beats(self, best: Step?) -> Bool {
+  other = best else return @removed > 0
   (@removed * other.added, other.added) > (other.removed * @added, @added)
 }
 
@@ -103,19 +104,28 @@ fn Outlook.best_step(self, departures: [Departure]) -> Step? {
   for position, departure in departures {
     for added in 1..=longest_hold - departure.hold {
       step = Step { position, added, removed: @relief(departure, added) else continue }
-      if step.removed > 0 and (best.map(other => step.beats(other)) else true) { best = step }
+      if step.beats(best) { best = step }
     }
   }
 
   best
 }
 
+// They're in order of callsign, which settles ties.
+fn holdable_flights(watch: Watch) -> List<Flight> {
+  claim every flight in watch.traffic.flights {
+    if may_hold(flight, flight.hold, watch.schedule.now) { result.has(flight) }
+  }
+
+  watch.traffic.flights
+    .filter(flight => flight.can_be_held(watch.now()))
+    .sorted_by(flight => flight.callsign)
+}
+
+// Picks holds one at a time, under the groupings that are advised now.
 fn search(watch: Watch) -> Holds {
   var outlook = Outlook.of(watch), holds: Holds = Map()
-  var departures = watch.traffic.flights
-    .filter(flight => flight.can_be_held(watch.now()))
-    .map(flight => Departure.of(flight))
-  departures.sort_by(departure => departure.callsign[..])
+  var departures = holdable_flights(watch).map(flight => Departure.of(flight))
   while outlook.best_step(departures) is some(step) {
     edit departure = departures[step.position]
     for ahead, edit counts in outlook.counts {
@@ -214,7 +224,37 @@ spec fn has_no_useful_hold(watch: Watch) -> Bool {
   }
 }
 
-// The new and longer holds to suggest, or none if no hold removes any overload.
+// The one hold that removes the most for each added minute. Unlike the search, this works out the
+// advice again for each hold, so it finds those that help only if the advice regroups.
+fn best_single_hold(watch: Watch) -> Holds? {
+  claim if result is none { has_no_useful_hold(watch) }
+
+  overload = watch.advised_excess()
+  if overload == 0 { return none }
+
+  flights = holdable_flights(watch)
+  var best: Step? = none
+  for position, flight in flights {
+    invariant best is not none or every tried in flights[..position] {
+      every hold in tried.hold + 1..=20 { is_no_use(watch, tried.callsign, hold) }
+    }
+
+    for hold in flight.hold + 1..=longest_hold {
+      invariant best is not none
+        or every shorter in flight.hold + 1..hold { is_no_use(watch, flight.callsign, shorter) }
+
+      held = outcome(watch, only(flight.callsign, hold))
+      step = Step { position, added: hold - flight.hold, removed: overload - held.advised_excess() }
+      if step.beats(best) and is_no_worse(held.traffic, watch.traffic, watch.now()) { best = step }
+    }
+  }
+
+  step = try best
+  flight = flights[step.position]
+  only(flight.callsign, flight.hold + step.added)
+}
+
+// The new and longer holds to suggest, or none if no single hold helps.
 pub fn suggest(watch: Watch) -> Holds? {
   claim if result is some(holds) { watch.with_holds(holds) is some(held) and helps(held, watch) }
 
@@ -223,11 +263,11 @@ pub fn suggest(watch: Watch) -> Holds? {
     every callsign, _ in holds { is_needed(watch, holds, callsign) }
   }
 
-  // It's refused only when no single new or longer hold would help.
+  // There's none only when no single new or longer hold would help.
   claim if result is none { has_no_useful_hold(watch) }
 
-  picks = search(watch)
-  if picks.is_empty() { return none }
+  var picks = search(watch)
+  if picks.is_empty() { picks = try best_single_hold(watch) }
 
   holds = without_needless(watch, picks)
   held = outcome(watch, holds)

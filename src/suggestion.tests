@@ -79,14 +79,18 @@ fn is_raised_later(after: Table, before: Table) -> Bool {
   }
 }
 
+fn modeled_departures(watch: Watch) -> List<Flight> {
+  watch.traffic.flights.filter(
+    flight => flight.route.fixes[0].point.level == 0
+      and flight.route.fixes[0].time >= (watch.now() + 10) * 60
+  )
+}
+
 fn modeled_picks(watch: Watch) -> List<(Text, Int)> {
   (now, worked) = (watch.now(), worked_parts(watch))
   var table = table_of(watch.traffic, now), holds = Map<Text, Int>()
   var cells = Map<(Text, Int), List<(Int, Int)>>()
-  flights = watch.traffic.flights.filter(
-    flight => flight.route.fixes[0].point.level == 0
-      and flight.route.fixes[0].time >= (now + 10) * 60
-  )
+  flights = modeled_departures(watch)
   for flight in flights {
     for hold in flight.hold..=20 { cells[(flight.callsign, hold)] = cells_of(flight, hold, now) }
   }
@@ -115,23 +119,42 @@ fn modeled_picks(watch: Watch) -> List<(Text, Int)> {
   holds.map((callsign, hold) => (callsign, hold)).sorted()
 }
 
-// The preview's figure for the hour, and the counts, with these holds.
-fn previewed(watch: Watch, holds: [(Text, Int)]) -> (Int, Table) {
-  held = watch.with_holds(Map.of(holds, ((callsign, hold)) => (callsign, Hold(hold))))
+fn previewed(watch: Watch, holds: [(Text, Int)]) -> Watch {
+  watch.with_holds(Map.of(holds, ((callsign, hold)) => (callsign, Hold(hold))))
     else panic("the model's holds are allowed")
-  (held.advised_excess(), table_of(held.traffic, held.now()))
+}
+
+fn is_worse_later(after: Watch, before: Watch) -> Bool {
+  is_raised_later(table_of(after.traffic, after.now()), table_of(before.traffic, before.now()))
+}
+
+fn modeled_single_hold(watch: Watch) -> List<(Text, Int)> {
+  var options = List<(F64, Int, Text, Int)>()
+  for flight in modeled_departures(watch) {
+    for hold in flight.hold + 1..=20 {
+      held = previewed(watch, [(flight.callsign, hold)])
+      (removed, added) = (watch.advised_excess() - held.advised_excess(), hold - flight.hold)
+      if removed > 0 and not is_worse_later(held, watch) {
+        options.push((-F64(removed) / F64(added), added, flight.callsign, hold))
+      }
+    }
+  }
+
+  best = options.min_by(option => (option.0, option.1, option.2[..])) else return []
+  [(best.2, best.3)]
 }
 
 fn modeled(watch: Watch) -> List<(Text, Int)> {
   var holds = modeled_picks(watch)
+  if holds.is_empty() { return modeled_single_hold(watch) }
 
   // The sort is stable, so equals stay in order of callsign.
   holds.sort_by(((callsign, hold)) => (watch.traffic.find(callsign)?.hold else 0) - hold)
   loop {
-    (figure, table) = previewed(watch, holds)
+    held = previewed(watch, holds)
     needless = holds.find_where(left_out => {
-      (rest_figure, rest_table) = previewed(watch, holds.filter(other => other != left_out))
-      rest_figure <= figure and not is_raised_later(rest_table, table)
+      rest = previewed(watch, holds.filter(other => other != left_out))
+      rest.advised_excess() <= held.advised_excess() and not is_worse_later(rest, held)
     })
 
     holds.remove(needless else return holds.sorted())
@@ -152,4 +175,20 @@ test "the search agrees with a plain model, as the clock runs and its holds are 
   }
 
   expect found > 0
+}
+
+// The second suggestion has a needless pick in exercise 41, and no picks at all in the others.
+test "it agrees with the model when it's asked again and again, until it finds nothing" {
+  set_time_limit(120s)
+  var watch = Watch.new(each(14, 41, 56), 2), rounds = 0
+  loop {
+    holds = suggested(watch)
+    expect holds == modeled(watch)
+    if holds.is_empty() { break }
+
+    watch = previewed(watch, holds)
+    rounds += 1
+  }
+
+  expect rounds >= 2
 }
