@@ -486,6 +486,28 @@ test "a block that one more controller would clear says so, even if another can'
   expect before.ends_with("EAST has 22 flights, 6 too many: needs 3 controllers")
 }
 
+test "a single sector's overload isn't blamed on a late handover" {
+  var desk = Desk(39)
+  expect overload_lines(desk.press("++G\r" + "n".repeat(60))).summary
+    == "8 min. Worst WL +3 at 07:05: no grouping clears it"
+}
+
+test "a block's overload isn't blamed on a late handover, if one of its sectors is as far over" {
+  var desk = Desk(3, 3)
+  expect overload_lines(desk.press("ggg\r" + "n".repeat(56))).summary
+    == "6 min. Worst WEST +4 at 07:05: no grouping clears it"
+  expect desk.app.watch.traffic.occupancy(:west_high, 425) == 16
+
+  line = line_of(desk.press(right.repeat(9)), "At 07:05")
+  expect line.contains("WEST has") and line.ends_with(": no grouping clears it")
+}
+
+test "an overload that an earlier split would have cut is too soon for a handover" {
+  var desk = Desk(41)
+  expect overload_lines(desk.press("n".repeat(17))).summary
+    == "18 min. Worst ALL +11 at 06:26: too soon for a handover"
+}
+
 // The line for the selection, for each block that's drawn in each minute of the hour.
 fn Desk.selections(edit self) -> List<(Int, Block, Text)> {
   var lines = List<(Int, Block, Text)>()
