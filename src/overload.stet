@@ -94,6 +94,13 @@ proof fn split_is_last_resort(hour: Forecast, advised: Grouping, block: Block, m
   forecast.combining_never_helps(hour, minute)
 }
 
+// One of the block's sectors is by itself as far over capacity as the block.
+spec fn is_down_to_one_sector(hour: Forecast, block: Block, minute: Minute) -> Bool {
+  Grouping.all_split.blocks.any(single => {
+    block.contains(single) and 0 < hour.block_over(single, minute) == hour.block_over(block, minute)
+  })
+}
+
 // What each reason tells the manager. Only one of them can be true of a block in a minute.
 spec fn explains(
   why: Reason,
@@ -105,6 +112,10 @@ spec fn explains(
   opaque
   has_time = minute >= (plan.handover?.at else plan.now) + handover_minutes
   worked = plan.worked_at(minute)
+  if is_down_to_one_sector(hour, block, minute) {
+    return why is :too_busy and is_hopeless(hour, block, minute)
+  }
+
   match why {
     :too_soon => not has_time
     :needs_staff(needed) => has_time
@@ -154,6 +165,18 @@ pub fn verdict(hour: Forecast, plan: Schedule, advised: Schedule, minute: Minute
 // Why the advice leaves an overload in this block's airspace. The block needn't be one of its own.
 pub fn reason(hour: Forecast, advised: Schedule, block: Block, minute: Minute) -> Reason {
   claim explains(result, hour, advised, block, minute)
+
+  // The manager isn't blamed for being late, unless some grouping would have left each of the
+  // block's controllers less overloaded.
+  claim if result is :too_soon and has_too_many(hour, block, minute) {
+    any grouping: Grouping {
+      every each in grouping.blocks {
+        if each.overlaps(block) {
+          hour.block_over(each, minute) < hour.block_over(block, minute)
+        }
+      }
+    }
+  }
 
   if minute < advised.earliest() { return :too_soon }
 

@@ -58,6 +58,10 @@ fn copes(grouping: Grouping, over: [Int]) -> Bool {
 // What would stop any advice from clearing the block, without adding to an overload elsewhere.
 fn obstacle_at(watch: Watch, block: Block, minute: Minute, over: [Int]) -> Text? {
   (plan, advised) = (watch.schedule, watch.advised.grouping_at(minute))
+  sectors_over = Sector.all
+    .filter(sector => block.has(sector))
+    .map(sector => over[Int(Grouping.all_split.block_of(sector))])
+  if over[Int(block)] > 0 and sectors_over.has(over[Int(block)]) { return "no grouping clears it" }
   if minute < (plan.handover?.at else plan.now) + 10 { return "too soon for a handover" }
 
   var sizes = List<Size>()
