@@ -32,6 +32,7 @@ None.
 - An overload is unavoidable if it remains under the advice, given the holds that are set. That includes one which could be cleared only by causing at least as much at another time.
 - The Unavoidable line is about the advice, and the marks are about the plan that's drawn. So a minute that the line counts has no X if that plan clears it, at the cost of another.
 - The reason for an overload is about the block that's named. "Needs 3 controllers" is the fewest who could clear its airspace in that minute without moving the overload elsewhere.
+- If the named block is a single sector, or one of its sectors is by itself as far over capacity as the block, the reason is "no grouping clears it", however soon the minute. That goes for the Unavoidable line and the cursor's line.
 - Only one handover runs at a time, so changes are at least ten minutes apart. Once a handover has begun, its change can't be canceled.
 - Scheduling a grouping replaces any scheduled change that's less than ten minutes from it. Scheduling the advice replaces them all. A preview says which would go.
 - A list of changes that's too long for its two rows ends in an ellipsis. The chart still draws them all.

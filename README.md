@@ -101,6 +101,7 @@ The proofs are about the values that the program works out. Turning them into wo
 - It's always judged unavoidable if it's less than a handover away, if no grouping for the staff clears it, or if a single sector has too many flights.
 - Each minute that the advice leaves overloaded is reported once, and no other is. The report names the advice's block that's furthest over capacity, and by how much. None is worse than the one that's picked as the worst.
 - The reason that's given is true of that block. "Needs 3 controllers" is the fewest who could clear it in that minute without moving the overload elsewhere. "No grouping clears it" means that none clears all of it, though more staff may clear most.
+- If one of the block's sectors is by itself as far over capacity as the block, the reason is "no grouping clears it", however soon the minute. "Too soon for a handover" is given only if some grouping, with enough staff, would have left each controller there less overloaded.
 
 **Holds**
 - A held flight is counted on its filed route, later by just its hold, which is at most 20 minutes.

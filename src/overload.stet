@@ -6,7 +6,7 @@ import ./schedule { Schedule, gives_notice, handover_minutes }
 
 // Why even the advice leaves an overload in a block's airspace.
 pub type Reason =
-  | too_soon           // no handover can finish by then
+  | too_soon           // a split would help, but no handover can finish by then
   | needs_staff(Size)  // it would take this many controllers
   | too_busy           // every permitted grouping is overloaded there
   | least_bad          // clearing it would cause at least as much overload at another time
@@ -101,6 +101,16 @@ spec fn is_down_to_one_sector(hour: Forecast, block: Block, minute: Minute) -> B
   })
 }
 
+fn has_sector_as_far_over(hour: Forecast, block: Block, minute: Minute) -> Bool {
+  claim result == is_down_to_one_sector(hour, block, minute)
+
+  excess = hour.excess(block, minute)
+  excess > 0
+    and Grouping.all_split.blocks.any(
+      single => block.contains(single) and hour.excess(single, minute) == excess
+    )
+}
+
 // What each reason tells the manager. Only one of them can be true of a block in a minute.
 spec fn explains(
   why: Reason,
@@ -178,6 +188,8 @@ pub fn reason(hour: Forecast, advised: Schedule, block: Block, minute: Minute) -
     }
   }
 
+  proof forecast.combining_never_helps(hour, minute)
+  if has_sector_as_far_over(hour, block, minute) { return :too_busy }
   if minute < advised.earliest() { return :too_soon }
 
   worked = advised.grouping_at(minute)

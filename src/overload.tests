@@ -22,6 +22,13 @@ test "an overload is unavoidable until a handover could finish" {
     == [(9, :whole, 4, :too_soon)]
 }
 
+test "it's too soon only if the block is further over capacity than each of its sectors" {
+  for (others, excess, why) in [(0, 2, Reason.too_busy), (8, 2, :too_busy), (9, 3, :too_soon)] {
+    expect left_over([load(:west_low, 12, 0, 1), load(:south_high, others, 0, 1)], 6)
+      == [(0, :whole, excess, why)]
+  }
+}
+
 test "an overload for want of staff says how many it needs" {
   loads = [load(:west_high, 10, 20, 21), load(:west_low, 10, 20, 21)]
   expect left_over(loads, 2) == [(20, :whole, 6, :needs_staff(3))]
