@@ -104,20 +104,6 @@ proof fn least_is_among(hour: Forecast, staff: Int, minute: Int, current: Groupi
   if choices > 0 { least_is_among(hour, staff, minute, current, choices - 1) }
 }
 
-proof fn splits_at(
-  hour: Forecast,
-  changes: [Change],
-  first: Grouping,
-  from: Int,
-  middle: Int,
-  to: Int,
-) {
-  require from <= middle, min(middle, end_of(hour)) <= to
-  claim planned_over(hour, changes, first, from, to)
-    == planned_over(hour, changes, first, from, middle)
-      + planned_over(hour, changes, first, middle, to)
-}
-
 // No plan does better than `least_over`, from any minute on.
 proof fn is_lower_bound(
   hour: Forecast,
@@ -142,7 +128,6 @@ proof fn is_lower_bound(
   prove next == current or changes.any(change => change.at == minute and change.grouping == next)
   prove every held in minute..until { worked_at(changes, first, held) == next }
   prove planned_over(hour, changes, first, minute, until) == steady_over(hour, next, minute, until)
-  splits_at(hour, changes, first, minute, until, end_of(hour))
   least_is_by_best_move(hour, staff, minute, current)
   is_lower_bound(hour, staff, changes, first, earliest, until)
 }
@@ -169,7 +154,6 @@ proof fn adds_move(
 
   prove planned_over(hour, after, first, from, minute)
     == planned_over(hour, before, first, from, minute)
-  prove planned_over(hour, after, first, minute, until) == steady_over(hour, next, minute, until)
 }
 
 // Two schedules that start alike can differ only from the earliest change on, where one that meets
