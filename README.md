@@ -109,7 +109,7 @@ The proofs are about the values that the program works out. Turning them into wo
 - An announced delay shortens a hold by as many minutes, down to none. A cancellation ends it, and any other update keeps it.
 - Apart from the clock, only Enter changes the traffic. After a preview of holds, it sets just the traffic, forecast and advice that were previewed.
 - No suggested hold is needless. Leaving out any one of them, and keeping the rest, raises the advice's overload in the hour or a single sector's in a later minute.
-- There's no suggestion only when no single new or longer hold that's allowed would lower the advice's overload in the hour without adding to a single sector's in a later minute. Two holds together, or a shorter one, may still help.
+- The search for holds comes back empty only when no single new or longer hold that's allowed would lower the advice's overload in the hour without adding to a single sector's in a later minute. Two holds together, or a shorter one, may still help.
 - `u` previews releasing just the holds that can go with ten minutes' notice. The other flights keep theirs, so it never adds or lengthens one. If none can go, the open preview stays.
 - A release's counts are the flights that lose a hold, and the minutes of those holds.
 - The later figure is the single sectors' flight-minutes over capacity, from the end of the hour until the last known flight has gone.
@@ -122,6 +122,7 @@ The proofs are about the values that the program works out. Turning them into wo
 - That a change which would change nothing is dropped from the schedule.
 - The peaks, the list of flights as it's drawn, and the place and manner of each entry and exit.
 - Which holds are picked, and which needless one is left out first. They're compared with a plain model in nine exercises.
+- That `r` answers within two seconds, in a rush with one controller.
 - That the feed announces the same updates whatever is held, and that a delay's minutes are the ones in its news.
 - That the preview of `u` shows the counts for its own release, and how many flights stay held. They're compared with the take-off times through a rush in three exercises.
 - The Departures page, the count of held flights, and the reason that's given when a flight can't be held.
