@@ -1,7 +1,7 @@
 # Notes
 
 ## Open questions
-None.
+- The Advice line stays in sight under the lists and the help, but the keys that it calls for work only on the chart, so Esc has to come first. Should `a`, `g` and `x` work on those pages too?
 
 ## Rules that must always hold
 1. A flight counts in a sector just when its route is inside it, whether it came in from the side, by climbing or by descending.
@@ -38,7 +38,7 @@ None.
 - A list of changes that's too long for its two rows ends in an ellipsis. The chart still draws them all.
 - Only the two latest updates are shown, even if a minute has more.
 - `x` cancels only the last change. An earlier one goes by being replaced, or by scheduling the advice.
-- The Advice line says "Replace" only where scheduling the new change by hand removes the named one and puts the new one in. Otherwise it says to cancel the old one if that's the last, or else to press `a` and Enter. The keys that it calls for work on the chart.
+- The Advice line says "Replace" only where scheduling the new change by hand removes the named one and puts the new one in. Otherwise it says to cancel the old one if that's the last, or else to press `a` and Enter.
 - Nothing is scheduled unless the manager presses Enter.
 - Staff can't be reduced below what the open grouping or a scheduled one needs.
 - The clock waits, and the header says "WAITING", during a preview, and while the flight list, the departures or the help is open.
