@@ -28,7 +28,10 @@ def seconds_to_show(keys, text):
 try:
     seconds_to_show(b"", b"Outlook")
     assert seconds_to_show(b"r", b"PREVIEW") < 2
-    assert seconds_to_show(b"\rr", b"longer") < 2
+
+    # Only the cells that change are sent, so the refusal has to follow a short notice.
+    seconds_to_show(b"\r", b"Held.")
+    assert seconds_to_show(b"r", b"longer") < 2
 finally:
     program.kill()
     program.wait()
