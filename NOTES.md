@@ -1,26 +1,20 @@
 # Notes
 
-## Open questions
-- The Advice line stays in sight under the lists and the help, but the keys that it calls for work only on the chart, so Esc has to come first. Should `a`, `g` and `x` work on those pages too?
-
 ## Rules that must always hold
-1. A flight counts in a sector just when its route is inside it, whether it came in from the side, by climbing or by descending.
-2. A flight counts once in a combined sector, even while crossing an internal border.
-3. Every sector is worked by exactly one controller.
-4. Nothing that is recommended or scheduled needs more controllers than are available.
-5. Nothing is recommended or scheduled with less notice than a handover takes.
+1. A flight counts in a sector just when its route, delayed by any hold, is inside it, whether it came in from the side, by climbing or by descending.
+2. A flight counts once in a block, even while it's held or is crossing an internal border.
+3. The flights listed behind a peak are the ones that were counted in it.
+4. Every sector is worked by exactly one controller.
+5. Nothing that is recommended or scheduled needs more controllers than are available, or has less notice than a handover takes.
 6. Unavoidable overloads stay visible. Combining sectors never hides one.
-7. The flights listed behind a peak are the ones that were counted in it.
-8. No hold moves a flight that has taken off, moves a take-off at less than ten minutes' notice, or exceeds 20 minutes. Only Enter sets one.
-9. A held flight counts once, just where its delayed route is, and what Enter sets is what was previewed.
-10. Suggested holds always lower the advice's overload in the hour, and never add to a single sector's after it.
-11. The feed announces the same updates at the same times, whatever is held.
-12. What Enter sets after `u` is what was previewed, and the preview's counts of flights and minutes are true.
-13. `u` releases a hold or leaves it whole. It never adds, lengthens or shortens one.
-14. Doing just what the Advice line says always makes the change that it names.
-15. A minute lasts one pace of running time, however often the clock is paused or waits. Time spent paused or waiting is never made up.
-16. `r` never suggests a needless hold. A hold is needless if leaving it out, and keeping the rest, raises neither the preview's figure for the hour nor any single sector's excess in a later minute.
-17. `r` refuses only when no single permitted new or longer hold would lower the hour's figure without adding to a single sector's later excess.
+7. On the chart, doing just what the Advice line says always makes the change that it names.
+8. No hold moves a flight that has taken off, moves a take-off at less than ten minutes' notice, or exceeds 20 minutes.
+9. Only Enter schedules a change, or sets or releases a hold. It does just what was previewed, and the preview's counts of flights and minutes are true.
+10. `r`'s holds always lower the advice's overload in the hour, and never add to a single sector's in a later minute. It refuses only when no single permitted new or longer hold would do that.
+11. `r` never suggests a needless hold. A hold is needless if leaving it out, and keeping the rest, raises neither the preview's figure for the hour nor any single sector's overload in a later minute.
+12. `u` releases a hold or leaves it whole. It never adds, lengthens or shortens one.
+13. The feed announces the same updates at the same times, whatever is held.
+14. A minute lasts one pace of running time, however often the clock is paused or waits. Time spent paused or waiting is never made up.
 
 ## Other rules
 - There's one made-up airspace. The staff available is one number, which holds until the manager changes it.
@@ -36,7 +30,8 @@
 - Only one handover runs at a time, so changes are at least ten minutes apart. Once a handover has begun, its change can't be canceled.
 - Scheduling a grouping replaces any scheduled change that's less than ten minutes from it. Scheduling the advice replaces them all. A preview says which would go.
 - A list of changes that's too long for its two rows ends in an ellipsis. The chart still draws them all.
-- Only the two latest updates are shown, even if a minute has more.
+- Only the two latest updates are shown, with the newest first, even if a minute has more and one of the others is a late filing.
+- When the cursor moves, the list behind a peak keeps the selected row, which may then be another flight's.
 - `x` cancels only the last change. An earlier one goes by being replaced, or by scheduling the advice.
 - The Advice line says "Replace" only where scheduling the new change by hand removes the named one and puts the new one in. Otherwise it says to cancel the old one if that's the last, or else to press `a` and Enter.
 - Nothing is scheduled unless the manager presses Enter.
@@ -60,6 +55,6 @@
 - `u` releases every hold that can be released with ten minutes' notice, and its counts are of those alone. The holds that it says stay are the others on the Departures page. If all of them are too late, there's nothing to release, and it says why.
 - `u` works on the chart and the Departures page, and only that page's bottom line has room to list it.
 - Enter, `[`, `]`, `0` and `r` work only on the chart. From a list, Esc goes back to the chart and keeps the preview.
-- A new preview replaces the one that's open, and starts from the holds that are set. If `h` is refused, or `r` or `u` finds nothing, the open one stays.
+- A new preview replaces the one that's open, and starts from the holds that are set. If `h` is refused, or `r` or `u` finds nothing, the open one stays, and the refusal is about the holds that are set.
 - The count of held flights is in the header. Where that's short of room, "Handover 10 min" gives way to it.
 - The count of held flights is of the holds that are set, even during a preview, and leaves out flights that took off before the present minute.

@@ -57,6 +57,8 @@ West, North and South each have a high and a low sector. A band is one controlle
 | Space, `n` | Pause, or step one minute |
 | `?`, `q` | Show help, or quit |
 
+The Advice line stays in sight under the lists and the help, but `a`, `g` and `x` work only on the chart, so press Esc first.
+
 ## Holds
 A flight that takes off from Westport, Norham or Sutton can be held for 1 to 20 minutes in all, which moves its whole route. A hold can be set, changed or released only if both the present take-off and the new one are at least ten minutes away. `d` marks the departures that are too late to change. In the list behind a peak, `-` is a flight that can't be held, and `(fixed)` a hold that can't be changed. The header counts the held flights on the Departures page, and their minutes.
 
