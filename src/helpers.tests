@@ -1,6 +1,8 @@
 import ./airspace { Block, Point, Sector }
 import ./forecast { Forecast }
 import ./route { Fix, Route }
+import ./traffic { Hold }
+import ./watch { Watch }
 
 // Each fix is (second, east, north, level).
 pub fn route_of(fixes: [(Int, Int, Int, Int)]) -> Route {
@@ -31,4 +33,10 @@ fn count_of(loads: [Load], block: Block, minute: Int) -> Size {
   loads
     .filter(each => block.has(each.sector) and each.from <= minute < each.to)
     .sum(each => each.flights)
+}
+
+// The watch with these holds, each a callsign and its minutes, which have to be allowed.
+pub fn holding(watch: Watch, holds: [(Text, Int)]) -> Watch {
+  watch.with_holds(Map.of(holds, ((callsign, hold)) => (callsign, Hold(hold))))
+    else panic("the holds are allowed")
 }

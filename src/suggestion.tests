@@ -1,6 +1,7 @@
 import ./airways { Exercise }
+import ./helpers { holding }
 import ./schedule { Staff }
-import ./traffic { Hold, Traffic }
+import ./traffic { Traffic }
 
 fn suggested(watch: Watch) -> List<(Text, Int)> {
   holds = suggest(watch) else return []
@@ -119,11 +120,6 @@ fn modeled_picks(watch: Watch) -> List<(Text, Int)> {
   holds.map((callsign, hold) => (callsign, hold)).sorted()
 }
 
-fn previewed(watch: Watch, holds: [(Text, Int)]) -> Watch {
-  watch.with_holds(Map.of(holds, ((callsign, hold)) => (callsign, Hold(hold))))
-    else panic("the model's holds are allowed")
-}
-
 fn is_worse_later(after: Watch, before: Watch) -> Bool {
   is_raised_later(table_of(after.traffic, after.now()), table_of(before.traffic, before.now()))
 }
@@ -132,7 +128,7 @@ fn modeled_single_hold(watch: Watch) -> List<(Text, Int)> {
   var options = List<(F64, Int, Text, Int)>()
   for flight in modeled_departures(watch) {
     for hold in flight.hold + 1..=20 {
-      held = previewed(watch, [(flight.callsign, hold)])
+      held = holding(watch, [(flight.callsign, hold)])
       (removed, added) = (watch.advised_excess() - held.advised_excess(), hold - flight.hold)
       if removed > 0 and not is_worse_later(held, watch) {
         options.push((-F64(removed) / F64(added), added, flight.callsign, hold))
@@ -151,9 +147,9 @@ fn modeled(watch: Watch) -> List<(Text, Int)> {
   // The sort is stable, so equals stay in order of callsign.
   holds.sort_by(((callsign, hold)) => (watch.traffic.find(callsign)?.hold else 0) - hold)
   loop {
-    held = previewed(watch, holds)
+    held = holding(watch, holds)
     needless = holds.find_where(left_out => {
-      rest = previewed(watch, holds.filter(other => other != left_out))
+      rest = holding(watch, holds.filter(other => other != left_out))
       rest.advised_excess() <= held.advised_excess() and not is_worse_later(rest, held)
     })
 
@@ -186,7 +182,7 @@ test "it agrees with the model when it's asked again and again, until it finds n
     expect holds == modeled(watch)
     if holds.is_empty() { break }
 
-    watch = previewed(watch, holds)
+    watch = holding(watch, holds)
     rounds += 1
   }
 

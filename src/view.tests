@@ -2,41 +2,11 @@
 import ./airspace { Block, Grouping, Sector }
 import ./airways { Exercise }
 import ./clock { second_text }
-import ./overload_model { OverloadLines, expected_lines }
 import ./schedule { Staff }
-
-const test_pace = 5s
-const left = "\x1b[D"
-const right = "\x1b[C"
-const up = "\x1b[A"
-const down = "\x1b[B"
-const escape = "\x1b"
-
-type Desk { app: App, session: ui.Session }
-
-fn Desk.new(exercise: Exercise = 1, staff: Staff = 4, size: (Int, Int) = (80, 24)) -> Desk {
-  var desk = Desk { app: App.new(Watch.new(exercise, staff)), session: ui.Session.new(size) }
-  _ = desk.screen()
-  desk
+import ./screen_tests/desk { Desk, down, escape, left, right, test_pace, up }
+import ./screen_tests/reading {
+  departure_rows, figures, flight_rows, line_of, overload_lines, preview_text, squeezed,
 }
-
-fn Desk.screen(edit self) -> Text {
-  @session
-    .render((edit provider) => with ui.View = edit provider { show(edit @app, test_pace) })
-    .text()
-}
-
-fn Desk.press(edit self, keys: Str) -> Text {
-  @session.send_keys(keys)
-  @screen()
-}
-
-fn Desk.wait(edit self, time: Duration) -> Text {
-  @session.advance(time)
-  @screen()
-}
-
-fn Desk.wait_a_minute(edit self) -> Text { @wait(test_pace) }
 
 test "the clock runs until it's paused, and n steps it" {
   var desk = Desk()
@@ -216,31 +186,6 @@ test "the advice can be previewed and scheduled whole" {
   expect desk.app.watch.schedule.booked == advised and advised.size > 1
 }
 
-fn line_of(screen: Str, title: Str) -> Text {
-  screen.lines().first_where(line => line.starts_with(" {title} "))
-    else panic("there's no {title} line")
-}
-
-// The row with this title and those that it wraps onto, from `column` on.
-fn wrapped_rows(screen: Str, title: Str, column: Size) -> List<Text> {
-  var rows = List<Text>(), is_inside = false
-  for line in screen.lines() {
-    is_inside = line.starts_with(" {title} ") or is_inside and line.starts_with("  ")
-    if is_inside { rows.push(line[column..]) }
-  }
-
-  rows
-}
-
-fn overload_lines(screen: Str) -> OverloadLines {
-  OverloadLines {
-    marks: wrapped_rows(screen, "Overload", 17).join(""),
-    summary: wrapped_rows(screen, "Unavoidable", 13).join(" "),
-  }
-}
-
-fn Desk.expected(self) -> OverloadLines { expected_lines(@app.shown(), @app.plan()) }
-
 test "every page's overload lines follow the traffic, from one rush to the next" {
   set_time_limit(120s)
   var summaries = "", marks = ""
@@ -352,10 +297,6 @@ test "scheduling the advice clears the avoidable marks, and leaves the others" {
   after = desk.press("a\r")
   expect line_of(after, "Overload") == line_of(before, "Overload").replace("!", "·")
   expect after.contains("Unavoidable 6 min. Worst WL +2 at 06:48: no grouping clears it")
-}
-
-fn flight_rows(screen: Str) -> List<Str> {
-  screen.lines().filter_map(line => line.split_text("│").get(1)).filter(row => row.contains(" FL"))
 }
 
 test "f lists each flight behind a peak once, even one that's crossing an internal border" {
@@ -706,17 +647,6 @@ test "doing just what the Advice line says makes the change that it names" (
   }
 }
 
-// A table's row without its scroll bar, and with one space between its words.
-fn squeezed(row: Str) -> Text { row.trim_suffix("┃").words().list().join(" ") }
-
-// The rows of the Departures page that are in sight.
-fn departure_rows(screen: Str) -> List<Text> {
-  screen.lines()
-    .filter_map(line => line.split_text("│").get(1))
-    .filter(row => row.contains(":"))
-    .map(squeezed)
-}
-
 test "d lists the departures by take-off time, and stops the clock" {
   var desk = Desk()
   screen = desk.press("d")
@@ -742,19 +672,6 @@ test "a departure is marked once it's too late to change, and listed through its
   expect departure_rows(desk.press("dnd")).has(too_late)
   expect departure_rows(desk.press("dnnnnnnnnnd")).has(too_late)
   expect not departure_rows(desk.press("dnd")).any(row => row.starts_with("KES6377"))
-}
-
-// Opens a list with `keys`, moves down to the flight and presses h.
-fn Desk.hold(edit self, callsign: Str, keys: Str = "d") -> Text {
-  _ = @press(keys)
-  row = @app.listed_flights().find_where(flight => flight.callsign == callsign)
-    else panic("{callsign} isn't listed")
-  @press(down.repeat(row) + "h")
-}
-
-// The before and after figures for the hour, and for later.
-fn figures(screen: Str) -> List<Text> {
-  ["This hour", "Later"].map(title => "{line_of(screen, title).cut_text(": ").1 else ""}")
 }
 
 // These go to WL at 06:41, with the advice previewed.
@@ -867,11 +784,7 @@ test "every page counts the holds that are set, until their flights leave the De
 
 test "the count of holds follows the updates" {
   var desk = Desk()
-  for (callsign, keys) in [("HRN4342", ""), ("KES2607", "[["), ("KES3084", "]]]]]]]]]]")] {
-    _ = desk.hold(callsign)
-    _ = desk.press("{keys}\r")
-  }
-
+  desk.hold_flights_with_updates()
   expect desk.screen().contains("3 flights held for 23 min")
   expect desk.press("nnn").contains("2 flights held for 18 min")
   expect desk.press("n").contains("1 flight held for 15 min")
@@ -925,8 +838,7 @@ test "the peak's list marks a hold that's too late to change" {
 test "r previews the suggested holds, and Enter sets them and schedules nothing" {
   var desk = Desk()
   var screen = desk.press(each("r", "gr", "dhr", "r[]]0"))
-  expect wrapped_rows(screen, "PREVIEW", 13)
-    == ["Hold KES2607 3 min, KES4292 9 min, SKU7762 3 min."]
+  expect preview_text(screen) == ["Hold KES2607 3 min, KES4292 9 min, SKU7762 3 min."]
   expect figures(screen) == ["8 to 0", "0 to 0"] and screen.contains("None this hour")
   expect desk.app.watch == Watch.new(1, 4)
 
@@ -1013,15 +925,6 @@ test "every suggested hold can be read at 80 by 24, however many there are" {
   expect longest > 9
 }
 
-fn preview_text(screen: Str) -> List<Text> { wrapped_rows(screen, "PREVIEW", 13) }
-
-// Every row of the Departures page, which has to be open.
-fn Desk.all_departure_rows(edit self) -> List<Text> {
-  var rows = Set.of(departure_rows(@screen()))
-  for _ in @app.listed_flights() { rows.extend(departure_rows(@press(down))) }
-  rows.keys()
-}
-
 test "u says when there's nothing to release, and leaves the open preview" {
   nothing = "There's nothing to release: no departure is held."
   var desk = Desk()
@@ -1099,11 +1002,7 @@ test "u takes the place of a grouping's preview, which isn't scheduled" {
 
 test "u releases what the updates have left of the holds, and no announced delay" {
   var desk = Desk()
-  for (callsign, keys) in [("HRN4342", ""), ("KES2607", "[["), ("KES3084", "]]]]]]]]]]")] {
-    _ = desk.hold(callsign)
-    _ = desk.press("{keys}\r")
-  }
-
+  desk.hold_flights_with_updates()
   screen = desk.press("n".repeat(12) + "u")
   expect preview_text(screen) == ["Release 1 flight, which saves 5 min of hold. d marks each."]
 

@@ -1,7 +1,7 @@
 import ./airspace { Block, Sector }
 import ./clock { second_text }
+import ./helpers { holding }
 import ./later
-import ./traffic { Hold }
 
 // The flight-minutes over capacity that are really worked in six hours.
 fn overload_worked(exercise: Exercise, staff: Staff, follows_advice: Bool) -> Int {
@@ -71,10 +71,6 @@ test "a change that lacks its controllers isn't booked" {
   expect shift.schedule == Schedule.new(360, 2)
 }
 
-fn Watch.holding(self, holds: [(Text, Hold)]) -> Watch {
-  @with_holds(Map.of_pairs(holds)) else panic("the holds are allowed")
-}
-
 fn Watch.run_to(edit self, minute: Minute) {
   while @now() < minute { @advance() }
 }
@@ -88,22 +84,22 @@ fn Watch.timing(self, callsign: Str) -> (Int, Text, Text) {
 test "the advice follows a hold, and the schedule doesn't" {
   var shift = Watch.new(1, 4)
   expect shift.advised_excess() == 8
-  expect shift.holding([("KES4292", 5)]).advised_excess() == 6
-  expect shift.holding([("HRN4342", 5)]).advised_excess() == 13
+  expect holding(shift, [("KES4292", 5)]).advised_excess() == 6
+  expect holding(shift, [("HRN4342", 5)]).advised_excess() == 13
 
   _ = shift.book(:advice)
-  expect shift.holding([("HRN4342", 5)]).schedule == shift.schedule
+  expect holding(shift, [("HRN4342", 5)]).schedule == shift.schedule
 }
 
 test "a hold can push overload out of the hour and into later minutes" {
   shift = Watch.new(18, 4)
-  held = shift.holding([("WRN7460", 5)])
+  held = holding(shift, [("WRN7460", 5)])
   expect (shift.advised_excess(), held.advised_excess()) == (26, 23)
   expect (later.total_excess(shift.traffic, 360), later.total_excess(held.traffic, 360)) == (8, 13)
 }
 
 test "a cancellation ends a hold, and a delay uses it up" {
-  var shift = Watch.new(1, 4).holding([("HRN4342", 5), ("KES2607", 3), ("KES3084", 15)])
+  var shift = holding(Watch.new(1, 4), [("HRN4342", 5), ("KES2607", 3), ("KES3084", 15)])
   shift.run_to(363)
   expect shift.traffic.find("HRN4342") is none
 
@@ -118,7 +114,7 @@ test "a cancellation ends a hold, and a delay uses it up" {
 
 test "a new route keeps the hold, and the flight counts until it really lands" {
   set_time_limit(120s)
-  var unheld = Watch.new(1, 4), shift = unheld.holding([("TRN5925", 10)])
+  var unheld = Watch.new(1, 4), shift = holding(unheld, [("TRN5925", 10)])
   while shift.now() < 540 {
     shift.advance()
     unheld.advance()
