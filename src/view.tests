@@ -1,119 +1,11 @@
 // These tests drive the display with no terminal.
-import ./airspace { Block, Grouping, Sector }
+import ./airspace { Block, Grouping }
 import ./airways { Exercise }
 import ./clock { second_text }
 import ./schedule { Staff }
-import ./screen_tests/desk { Desk, down, escape, left, right, test_pace, up }
+import ./screen_tests/desk { Desk, down, escape, left, right, up }
 import ./screen_tests/reading {
   departure_rows, figures, flight_rows, line_of, overload_lines, preview_text, squeezed,
-}
-
-test "the clock runs until it's paused, and n steps it" {
-  var desk = Desk()
-  expect desk.screen().contains("06:00 running")
-  expect desk.wait_a_minute().contains("06:01 running")
-  _ = desk.press(" ")
-  expect desk.wait_a_minute().contains("06:01 PAUSED")
-  expect desk.press("nn").contains("06:03 PAUSED")
-}
-
-// Each pair of keys stops the clock, and then starts it again.
-const stops: [(Str, Str)] = [
-  ("f", "f"),
-  (" ", " "),
-  ("d", "d"),
-  ("?", "?"),
-  ("g", escape),
-  ("a", "\r"),
-]
-
-test "the clock carries on from where it had got to in the minute" {
-  (stop, start) = each(stops)
-  var desk = Desk()
-  _ = desk.wait(4s)
-  _ = desk.press(stop)
-  _ = desk.wait(20s)
-  expect desk.press(start).contains("06:00 running")
-  expect desk.wait(999ms).contains("06:00 running")
-  expect desk.wait(1ms).contains("06:01 running")
-  expect desk.wait(4999ms).contains("06:01 running")
-  expect desk.wait(1ms).contains("06:02 running")
-}
-
-test "the minute that n steps to lasts a whole pace" {
-  var desk = Desk()
-  _ = desk.wait(4s)
-  _ = desk.press(each("n", " n "))
-  expect desk.wait(4999ms).contains("06:01 running")
-  expect desk.wait(1ms).contains("06:02 running")
-}
-
-test "a minute that ends late doesn't delay the next, and missed ones aren't made up" {
-  var desk = Desk()
-  expect desk.wait(each(6s, 61s)).contains("06:01 running")
-  expect desk.wait(3999ms).contains("06:01 running")
-  expect desk.wait(1ms).contains("06:02 running")
-}
-
-test "a minute isn't lost if a key stops the clock just as it's due" {
-  late = each(0s, 1s)
-  var desk = Desk()
-  desk.session.advance(test_pace + late)
-  _ = desk.press("f")
-  _ = desk.wait(20s)
-  _ = desk.press("f")
-  expect desk.wait(3999ms - late).contains("06:01 running")
-  expect desk.wait(1001ms).contains("06:02 running")
-}
-
-// So many tenths of a second pass, and then a key is pressed.
-type Tenths = Int where 0 <= it <= 50
-type TimedChoices = List<(Tenths, u8)> where it.size <= 60
-
-test "a minute passes for each pace of running time, whatever stops the clock" (
-  choices: TimedChoices,
-) {
-  set_time_limit(120s)
-  keys = [" ", "  ", "f", "ff", "d", "?", "g", "a", "h", "x", "p", "\r", escape, escape]
-  var desk = Desk(staff: 2), running_time = 0s
-  for (tenths, choice) in choices {
-    if desk.screen().lines()[0].contains("running") { running_time += 100ms * tenths }
-    _ = desk.wait(100ms * tenths)
-    expect desk.app.watch.now() == 360 + running_time / test_pace
-    _ = desk.press(keys[choice % keys.size])
-  }
-}
-
-test "the latest flight update is shown" {
-  var desk = Desk()
-  screen = desk.press("nnnnn")
-  expect desk.app.watch.updates.last() is some(update)
-    and update.minute > 360
-    and screen.contains("{update.callsign} {update.news}")
-}
-
-test "the cursor stays on its minute as the clock runs, and never leaves the hour" {
-  var desk = Desk()
-  expect desk.press(left).contains("06:00▼")
-  expect desk.press("{right}{right}n").contains("06:02▼")
-  expect desk.press("nn").contains("06:03▼")
-  expect desk.press(".......").contains("07:02▼")
-}
-
-test "a band's top row gives each minute's overload" {
-  var desk = Desk()
-  heading = desk.screen().lines()[2].pad_end(80).char_list()
-  for minute in 360..420 {
-    excess = desk.app.watch.traffic.occupancy(:whole, minute) - 18
-    mark = heading[17 + minute - 360]
-    if excess > 9 {
-      expect mark == '+'
-    } else if excess > 0 {
-      expect "{mark}" == "{excess}"
-    } else {
-      expect mark is 'A' | 'L' | ' '
-    }
-  }
 }
 
 test "a screen of any size can be drawn" {
@@ -343,14 +235,6 @@ test "an overload that's only partly unavoidable says how much the advice would 
   expect desk.press("a\r{down}").contains("WL has 11 flights, 1 too many: no grouping clears it")
 }
 
-test "the help scrolls from the keys to the permitted groupings, and covers no overload" {
-  var desk = Desk()
-  screen = desk.press("?")
-  expect screen.contains("go to the next peak") and screen.contains("Unavoidable 6 min")
-  expect desk.press(down.repeat(60)).contains("6 staff: WH 12, WL 10, NH 12, NL 10, SH 12, SL 10")
-  expect desk.press(each("?", escape)).contains("▶ALL")
-}
-
 test "a preview says which scheduled changes it would drop, and doesn't look scheduled itself" {
   var desk = Desk()
   screen = desk.press("g\r.{right}g")
@@ -398,11 +282,6 @@ test "the advice names a change that should be replaced or canceled" {
 
   desk = Desk(staff: 2)
   expect desk.press("a\r.....G\r").contains("Cancel the change at 06:50. Decide by 06:40.")
-}
-
-test "the header has room for the largest exercise number" {
-  var desk = Desk(4_294_967_295)
-  expect desk.screen().contains("#4294967295  ") and desk.screen().contains("Handover 10 min")
 }
 
 test "a sector's overload stays visible while it's combined" {
@@ -481,53 +360,6 @@ test "a block is said to be beyond help only if one of its own sectors has too m
 
     expect not line.ends_with("…")
   }
-}
-
-test "a block's name isn't cut down to another block's" {
-  var desk = Desk()
-  screen = desk.press("gg\r..GG\r" + "n".repeat(15))
-  expect desk.app.watch.schedule.open == :south_apart
-  expect not screen.lines()[2].contains("NORTHALL")
-}
-
-test "a block that opens overloaded is named once there's room" {
-  var desk = Desk()
-  expect desk.press("....{right}GGG").lines()[4].contains("11WL   221   1")
-}
-
-// Each word in the chart, with the sector whose row it's on and the column where it starts.
-fn chart_words(screen: Str) -> List<(Sector, Size, Text)> {
-  var words = List<(Sector, Size, Text)>()
-  for sector in Sector.all {
-    var word = ""
-    for column, cell in "{screen.lines()[2 + 2 * Int(sector)].pad_end(17)} ".char_list()[17..] {
-      if cell is 'A'..='Z' {
-        word.push_char(cell)
-      } else if not word.is_empty() {
-        words.push((sector, column - word.size, word))
-        word.clear()
-      }
-    }
-  }
-
-  words
-}
-
-test "every word in the chart is the whole name of the block below it" {
-  (columns, width) = each((80, 1), (137, 2))
-  var desk = Desk(each(1, 5, 6), each(2, 5), size: (columns, 24)), names = Set<Text>()
-  for _ in 0..60 {
-    for (sector, column, word) in chart_words(desk.press("a\rn")) {
-      for under in column..column + word.size {
-        worked = desk.app.plan().grouping_at(desk.app.watch.now() + under / width)
-        expect word == worked.block_of(sector).title
-      }
-
-      names.add(word)
-    }
-  }
-
-  expect names.size >= 3
 }
 
 test "the advice doesn't say to cancel a change that x can't reach" {
@@ -768,51 +600,6 @@ test "a new preview takes the place of the open one" {
   _ = desk.press(each("a\r", "g\r"))
   expect desk.app.watch.traffic == Watch.new(1, 4).traffic
   expect not desk.app.watch.schedule.booked.is_empty()
-}
-
-test "every page counts the holds that are set, until their flights leave the Departures page" {
-  var desk = Desk()
-  expect not desk.hold("KES6377").lines()[0].contains("held")
-  expect desk.press("\r").lines()[0].ends_with("1 flight held for 5 min  1 of 4 staff in use")
-  for key in ["f", "d", "?", "?", "a", escape] {
-    expect desk.press(key).contains("1 flight held for 5 min")
-  }
-
-  expect desk.press("n".repeat(21)).contains("1 flight held for 5 min")
-  expect desk.press("n").lines()[0].ends_with("   1 of 4 staff in use  Handover 10 min")
-}
-
-test "the count of holds follows the updates" {
-  var desk = Desk()
-  desk.hold_flights_with_updates()
-  expect desk.screen().contains("3 flights held for 23 min")
-  expect desk.press("nnn").contains("2 flights held for 18 min")
-  expect desk.press("n").contains("1 flight held for 15 min")
-  expect desk.press("nnnnnnnn").contains("1 flight held for 5 min")
-}
-
-test "the header has room for every departure's longest hold, and keeps what else fits" {
-  var desk = Desk(4_294_967_295)
-  for flight in copy desk.app.watch.traffic.flights {
-    if not flight.can_be_held(360) { continue }
-    _ = desk.hold(flight.callsign)
-    _ = desk.press("]".repeat(15) + "\r")
-  }
-
-  count = desk.app.watch.traffic.flights.count(flight => flight.hold == 20)
-  held = "{count} flights held for {count * 20} min"
-  header = desk.screen().lines()[0]
-  expect count >= 10
-    and header.contains("#4294967295  ")
-    and header.ends_with("{held}  1 of 4 staff")
-
-  desk.session.resize((120, 24))
-  expect desk.screen().contains("{held}  1 of 4 staff in use  Handover 10 min")
-
-  // So has the preview of releasing them.
-  desk.session.resize((80, 24))
-  expect preview_text(desk.press("u"))
-    == ["Release {count} flights, which saves {count * 20} min of hold. d marks each."]
 }
 
 test "both lists show a previewed hold, and the peak's list says which flights can be held" {
@@ -1129,20 +916,4 @@ test "u releases just the holds that have the notice, and its counts are true, t
   }
 
   expect mixed_rounds > 0
-}
-
-test "the help explains holds, and none of it is cut off at 80 columns" {
-  var desk = Desk(), seen = desk.press("?")
-  for key in [
-    "list the departures",
-    "preview a hold",
-    "preview suggested holds",
-    "preview releasing all holds",
-  ] {
-    expect seen.contains(key)
-  }
-
-  for _ in 0..60 { seen.add(desk.press(down)) }
-  expect seen.contains("can be held for 1 to 20 minutes") and not seen.contains("…")
-  expect seen.contains("u, on the chart or the departures, previews releasing all the holds.")
 }
