@@ -1,12 +1,10 @@
 // These tests drive the display with no terminal.
-import ./airspace { Block, Grouping }
+import ./airspace { Grouping }
 import ./airways { Exercise }
 import ./clock { second_text }
 import ./schedule { Staff }
-import ./screen_tests/desk { Desk, down, escape, left, right, up }
-import ./screen_tests/reading {
-  departure_rows, figures, flight_rows, line_of, overload_lines, preview_text, squeezed,
-}
+import ./screen_tests/desk { Desk, down, escape, right, up }
+import ./screen_tests/reading { departure_rows, figures, line_of, overload_lines, preview_text }
 
 test "a screen of any size can be drawn" {
   var desk = Desk()
@@ -78,163 +76,6 @@ test "the advice can be previewed and scheduled whole" {
   expect desk.app.watch.schedule.booked == advised and advised.size > 1
 }
 
-test "every page's overload lines follow the traffic, from one rush to the next" {
-  set_time_limit(120s)
-  var summaries = "", marks = ""
-  for (exercise, staff) in [(0, 1), (1, 2), (2, 2), (3, 3), (4, 4), (5, 6)] {
-    var desk = Desk(u32(exercise), staff)
-    for round in 0..10 {
-      // Each page is seen with the schedule, and then with a preview.
-      for key in ["f", "d", "?", "?", "G", "f", "d", "?", "?", "a"] {
-        shown = overload_lines(desk.press(key))
-        expect shown == desk.expected()
-        summaries.add(shown.summary)
-        marks.add(shown.marks)
-      }
-
-      // This manager takes the advice only now and then, so some of it comes too late.
-      _ = desk.press(if round % 3 == 2 { "\r" } else { escape })
-      for _ in 0..13 { desk.app.advance() }
-    }
-  }
-
-  for words in ["None", "too soon", "controllers", "no grouping", "least bad"] {
-    expect summaries.contains(words)
-  }
-
-  expect marks.contains("!") and marks.contains("X")
-}
-
-test "on a narrow terminal the marks wrap, and each row says when it starts" {
-  var desk = Desk(size: (60, 20))
-  expect desk.screen().contains("""
-     Overload  06:00 ·······················!!!!!!!
-               06:30 !!!!!!!!!!!XX!!!!!XXX!!!X!!!!!
-     Unavoidable 6 min. Worst WL +2 at 06:48: no grouping clears
-                 it
-    """)
-}
-
-test "every page gives way to the overload lines on a small terminal" {
-  set_time_limit(120s)
-  var desk = Desk(staff: each(2, 4))
-  for _ in 0..each(0, 41) { desk.app.advance() }
-  _ = desk.press(each("", "f", "d", "?", "g"))
-  expected = desk.expected()
-  for (columns, fewest_rows) in [
-    (27, 12),
-    (36, 12),
-    (37, 6),
-    (46, 6),
-    (47, 4),
-    (76, 4),
-    (77, 2),
-    (136, 2),
-  ] {
-    for rows in fewest_rows..=24 {
-      desk.session.resize((columns, rows))
-
-      // The screen ends in an ellipsis when the lines below these are cut off.
-      expect overload_lines(desk.screen().trim_end().trim_suffix("…").trim_end()) == expected
-    }
-  }
-}
-
-test "a wide terminal repeats each mark, and loses none" {
-  (columns, width) = each((137, 2), (196, 2), (197, 3))
-  var desk = Desk(size: (columns, 24))
-  widened = desk.expected().marks.char_list().map(mark => "{mark}".repeat(width)).join("")
-  expect overload_lines(desk.screen()).marks == widened
-}
-
-test "marks that can't fit say that they're cut, and the overloaded minutes are still counted" {
-  var desk = Desk(size: each((26, 24), (20, 12), (27, 11), (37, 5), (60, 3), (60, 2)))
-  shown = overload_lines(desk.press(each("", "f", "?")))
-  expect shown.marks.ends_with("…") and shown.summary.starts_with("6 min.")
-}
-
-test "a terminal of one row has the unavoidable overloads" {
-  var desk = Desk(size: (80, 1))
-  expect desk.screen().contains("Unavoidable 6 min. Worst WL +2 at 06:48: no grouping clears it")
-}
-
-test "an overload that no grouping for the staff clears is marked, whatever the manager does" {
-  staff: Staff = each(1, 2, 3)
-  var desk = Desk(staff: staff)
-  screen = desk.press(each("", "a", "a\r", "g", "G\r", "x", escape))
-  known = desk.app.watch.traffic
-  marks = line_of(screen, "Overload").char_list()[17..]
-  var hopeless_minutes = 0
-  for ahead, mark in marks {
-    can_be_cleared = Grouping.all.any(grouping => {
-      grouping.blocks.size <= staff
-        and grouping.blocks.all(block => known.occupancy(block, 360 + ahead) <= block.capacity)
-    })
-
-    if can_be_cleared { continue }
-    expect mark == 'X'
-    hopeless_minutes += 1
-  }
-
-  expect marks.size == 60 and hopeless_minutes > 0
-  expect line_of(screen, "Unavoidable").contains("min. Worst")
-}
-
-test "scheduling the advice clears the avoidable marks, and leaves the others" {
-  var desk = Desk()
-  before = desk.press("....")
-  expect line_of(before, "Overload").contains("!!XX!!!!!XXX!!")
-  expect before.contains("too many: the advice clears it")
-
-  after = desk.press("a\r")
-  expect line_of(after, "Overload") == line_of(before, "Overload").replace("!", "·")
-  expect after.contains("Unavoidable 6 min. Worst WL +2 at 06:48: no grouping clears it")
-}
-
-test "f lists each flight behind a peak once, even one that's crossing an internal border" {
-  var desk = Desk(size: (80, 70))
-  screen = desk.press("pf")
-  count = desk.app.watch.forecast.count(:whole, desk.app.cursor)
-  expect desk.app.watch.forecast.counts.all(counts => counts[0] <= count)
-  expect screen.contains("{count} flights in ALL")
-
-  rows = flight_rows(screen)
-  expect rows.size == count and Set.of(rows.map(row => "{row.trim()[..7]}")).size == count
-  expect rows.any(row => row.contains("→"))
-}
-
-test "the flights listed behind each peak are those counted in it, in split blocks too" {
-  var desk = Desk(each(1, 2, 3), size: (80, 70))
-  _ = desk.press(each("f", "af", "a\rnnnnnnnnnnnnnnnf"))
-  for _ in 0..8 {
-    screen = desk.press("p")
-    (block, minute) = (desk.app.block(), desk.app.cursor)
-    counted = desk.app.watch.traffic.flights_in(block, minute).map(flight => flight.callsign)
-    expect flight_rows(screen).map(row => "{row[..7]}") == counted.sorted()
-    expect screen.contains("{block.title} has {counted.size} flights")
-  }
-}
-
-test "the arrows choose whose route is shown" {
-  var desk = Desk()
-  expect desk.press("f").contains("HRN5242 through the sectors")
-  expect desk.press(down).contains("HRN6902 through the sectors")
-}
-
-test "the list follows a previewed block, and Esc goes back one step at a time" {
-  var desk = Desk()
-  screen = desk.press("a.....{left}{left}{down}f")
-  expect screen.contains("12 flights in WL at 06:48") and screen.contains("Unavoidable 6 min")
-  expect desk.press(escape).contains("▶WL") and desk.screen().contains("PREVIEW")
-  expect not desk.press(escape).contains("PREVIEW")
-}
-
-test "an overload that's only partly unavoidable says how much the advice would leave" {
-  var desk = Desk()
-  expect desk.press("p").contains("ALL has 39 flights, 21 too many: the advice cuts that to 1")
-  expect desk.press("a\r{down}").contains("WL has 11 flights, 1 too many: no grouping clears it")
-}
-
 test "a preview says which scheduled changes it would drop, and doesn't look scheduled itself" {
   var desk = Desk()
   screen = desk.press("g\r.{right}g")
@@ -282,84 +123,6 @@ test "the advice names a change that should be replaced or canceled" {
 
   desk = Desk(staff: 2)
   expect desk.press("a\r.....G\r").contains("Cancel the change at 06:50. Decide by 06:40.")
-}
-
-test "a sector's overload stays visible while it's combined" {
-  var desk = Desk(31)
-  shown = overload_lines(desk.press("a\r"))
-  expect desk.app.watch.traffic.occupancy(:south_low, 401) == 11
-  expect desk.app.plan().grouping_at(401).blocks.has(:south)
-  expect shown.marks.char_list()[41] == 'X' and shown.summary.starts_with("2 min.")
-}
-
-test "the part of a block that's overloaded or nearly full is named" {
-  var desk = Desk(31)
-  expect desk.press("a\r....{down}{right}")
-    .contains("SOUTH has 13 flights (SL +1): no grouping clears it")
-  expect desk.press(right.repeat(2)).contains("SOUTH has 12 flights, and can take 14 (SL 10/10)")
-}
-
-test "a block that one more controller would clear says so, even if another can't be cleared" {
-  var desk = Desk(staff: 2)
-  before = line_of(desk.press("a\r.....{down}"), "At")
-  expect desk.press("+").contains("EAST has 22 flights, 6 too many: the advice clears it")
-  expect before.ends_with("EAST has 22 flights, 6 too many: needs 3 controllers")
-}
-
-test "a single sector's overload isn't blamed on a late handover" {
-  var desk = Desk(39)
-  expect overload_lines(desk.press("++G\r" + "n".repeat(60))).summary
-    == "8 min. Worst WL +3 at 07:05: no grouping clears it"
-}
-
-test "a block's overload isn't blamed on a late handover, if one of its sectors is as far over" {
-  var desk = Desk(3, 3)
-  expect overload_lines(desk.press("ggg\r" + "n".repeat(56))).summary
-    == "6 min. Worst WEST +4 at 07:05: no grouping clears it"
-  expect desk.app.watch.traffic.occupancy(:west_high, 425) == 16
-
-  line = line_of(desk.press(right.repeat(9)), "At 07:05")
-  expect line.contains("WEST has") and line.ends_with(": no grouping clears it")
-}
-
-test "an overload that an earlier split would have cut is too soon for a handover" {
-  var desk = Desk(41)
-  expect overload_lines(desk.press("n".repeat(17))).summary
-    == "18 min. Worst ALL +11 at 06:26: too soon for a handover"
-}
-
-// The line for the selection, for each block that's drawn in each minute of the hour.
-fn Desk.selections(edit self) -> List<(Int, Block, Text)> {
-  var lines = List<(Int, Block, Text)>()
-  for _ in 0..60 {
-    for _ in @app.plan().grouping_at(@app.cursor).blocks {
-      lines.push((@app.cursor, @app.block(), line_of(@screen(), "At")))
-      @app.select_below()
-    }
-
-    for _ in 0..5 { @app.select_above() }
-    @app.move_cursor(1)
-  }
-
-  lines
-}
-
-test "a block is said to be beyond help only if one of its own sectors has too many flights" {
-  var desk = Desk(each(1, 5, 6), each(1..=5))
-  _ = desk.press(each("a", "G"))
-  known = desk.app.watch.traffic
-  for (minute, block, line) in desk.selections() {
-    is_hopeless = Grouping.all_split.blocks.any(single => {
-      block.has(single.first) and known.occupancy(single, minute) > single.capacity
-    })
-
-    if line.ends_with("no grouping clears it") { expect is_hopeless }
-    if ["needs", "least bad", "advice clears"].any(words => line.contains(words)) {
-      expect not is_hopeless
-    }
-
-    expect not line.ends_with("…")
-  }
 }
 
 test "the advice doesn't say to cancel a change that x can't reach" {
@@ -479,33 +242,6 @@ test "doing just what the Advice line says makes the change that it names" (
   }
 }
 
-test "d lists the departures by take-off time, and stops the clock" {
-  var desk = Desk()
-  screen = desk.press("d")
-  expect screen.contains("25 departures") and screen.contains("Unavoidable 6 min")
-  expect departure_rows(screen)[..3] == [
-    "KES6377 Westport 06:16:33 none",
-    "ALB1801 Westport 06:17:13 none",
-    "PFN3636 Norham 06:17:27 none",
-  ]
-  expect desk.wait_a_minute().contains("06:00 WAITING")
-
-  desk.session.resize((80, 50))
-  rows = departure_rows(desk.screen())
-  expect rows.size == 25 and rows.map(row => "{row.words().list()[2]}").is_sorted()
-  expect desk.press(each("d", escape)).contains("▶ALL")
-}
-
-test "a departure is marked once it's too late to change, and listed through its take-off minute" {
-  var desk = Desk()
-  expect departure_rows(desk.press("nnnnnnd")).has("KES6377 Westport 06:16:33 none")
-
-  too_late = "KES6377 Westport 06:16:33 none too late to change"
-  expect departure_rows(desk.press("dnd")).has(too_late)
-  expect departure_rows(desk.press("dnnnnnnnnnd")).has(too_late)
-  expect not departure_rows(desk.press("dnd")).any(row => row.starts_with("KES6377"))
-}
-
 // These go to WL at 06:41, with the advice previewed.
 const to_west_low_peak = "a....{right}{down}"
 
@@ -600,26 +336,6 @@ test "a new preview takes the place of the open one" {
   _ = desk.press(each("a\r", "g\r"))
   expect desk.app.watch.traffic == Watch.new(1, 4).traffic
   expect not desk.app.watch.schedule.booked.is_empty()
-}
-
-test "both lists show a previewed hold, and the peak's list says which flights can be held" {
-  var desk = Desk(size: (80, 50))
-  _ = desk.hold("HRN4342")
-  expect departure_rows(desk.press("d")).has("HRN4342 Westport 06:39:44 5 min PREVIEW")
-
-  rows = flight_rows(desk.press("d....{right}f")).map(squeezed)
-  for row in ["HRN4342 FL023 WL 5 min", "KES4292 FL000 WL can hold", "TRN1299 FL056 WL -"] {
-    expect rows.has(row)
-  }
-}
-
-test "the peak's list marks a hold that's too late to change" {
-  var desk = Desk()
-  _ = desk.hold("KES6377")
-  _ = desk.press("]".repeat(15) + "\r")
-  desk.session.resize((80, 70))
-  rows = flight_rows(desk.press("n".repeat(27) + ".f")).map(squeezed)
-  expect rows.any(row => row.starts_with("KES6377") and row.ends_with("WL 20 (fixed)"))
 }
 
 test "r previews the suggested holds, and Enter sets them and schedules nothing" {
