@@ -30,6 +30,15 @@ test "the advice follows the staff available" {
   expect desk.press("+++++").contains("1 of 6 staff")
 }
 
+test "the advice says to regroup for as many controllers, and to combine for fewer" {
+  var desk = Desk(2, 2)
+  expect advice_of(desk.press("gg\r")) == "Regroup as WEST/EAST at 06:23. Decide by 06:13."
+
+  desk = Desk(39)
+  expect advice_of(desk.press("++G\r" + "n".repeat(60)))
+    == "Combine into WEST/NORTH/SOUTH at 07:14. Decide by 07:04."
+}
+
 test "the advice names a change that should be replaced or canceled" {
   var desk = Desk()
   expect desk.press("G\r").contains("Cancel the change at 06:10. Decide NOW.")

@@ -2,6 +2,14 @@
 import ./desk { Desk, down, escape, left, right }
 import ./reading { departure_rows, flight_rows, squeezed }
 
+// The lines of the panel beside the list.
+fn route_rows(screen: Str) -> List<Text> {
+  screen.lines()
+    .filter_map(line => line.split_text("│").get(3))
+    .filter(row => not row.is_blank())
+    .map(squeezed)
+}
+
 test "f lists each flight behind a peak once, even one that's crossing an internal border" {
   var desk = Desk(size: (80, 70))
   screen = desk.press("pf")
@@ -30,6 +38,18 @@ test "the arrows choose whose route is shown" {
   var desk = Desk()
   expect desk.press("f").contains("HRN5242 through the sectors")
   expect desk.press(down).contains("HRN6902 through the sectors")
+}
+
+test "a route has the time, manner and place of each entry and exit" {
+  var desk = Desk(18, 6)
+  screen = desk.press("G.f")
+  expect screen.contains("1 flight in WH at 06:10")
+  expect flight_rows(screen) is [row] and row.starts_with("SKU7631")
+  expect route_rows(screen) == [
+    "06:09:09 →WH crossing FL319 0E 154N",
+    "06:15:39 WH→WL descending FL244 36E 131N",
+    "06:30:34 WL→ landing FL000 40E 70N",
+  ]
 }
 
 test "the list follows a previewed block, and Esc goes back one step at a time" {

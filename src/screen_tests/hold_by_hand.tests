@@ -2,7 +2,7 @@
 import ../schedule { Schedule }
 import ../watch { Watch }
 import ./desk { Desk, down, escape, right }
-import ./reading { departure_rows, figures }
+import ./reading { departure_rows, figures, preview_text }
 
 // These go to WL at 06:41, with the advice previewed.
 const to_west_low_peak = "a....{right}{down}"
@@ -19,6 +19,17 @@ test "h says why a flight can't be held, and opens no preview" {
   expect desk.hold("KES6377", "fnnnnnnnd")
     .contains("KES6377 can't be held: take-off at 06:16:33 is under 10 min away.")
   expect desk.app.preview is none
+}
+
+test "h in an empty list says so, and leaves the list and the preview open" {
+  var desk = Desk(18, 6)
+  before = desk.press("G.{down}f")
+  expect before.contains("0 flights in WL at 06:10")
+
+  screen = desk.press("h")
+  expect screen.contains("There's no flight to hold.")
+  expect screen.contains("0 flights in WL at 06:10")
+  expect preview_text(screen) == preview_text(before) and desk.app.preview is some(:schedule(_))
 }
 
 test "h previews five minutes on the chart, and Esc changes nothing" {

@@ -115,6 +115,14 @@ test "u keeps a hold that's too late to release, and says so" {
   expect desk.press("n".repeat(15) + "u").contains("nothing to release: no departure is held.")
 }
 
+test "u counts the flights that it releases, and those that stay held" {
+  var desk = Desk(staff: 1)
+  expect preview_text(desk.press("r\r" + "n".repeat(20) + "u")) == [
+    "Release 10 flights, which saves 156 min of hold. d marks each.",
+    "6 flights stay held: a take-off needs 10 min notice.",
+  ]
+}
+
 // Each round holds more flights, lets the updates come for a while, and then releases what it can.
 test "u releases just the holds that have the notice, and its counts are true, through a rush" {
   set_time_limit(120s)

@@ -33,6 +33,23 @@ test "looking at a preview's peak doesn't move the change" {
   expect desk.press("\r").contains("Scheduled   06:20 WEST/EAST")
 }
 
+test "a previewed change stops at the end of the hour" {
+  var desk = Desk(), screen = desk.press("......g]]")
+  expect screen.contains("WEST/EAST from 06:59, 2 staff.")
+  expect screen.contains("486 scheduled, 476 previewed.")
+
+  screen = desk.press("[")
+  expect screen.contains("WEST/EAST from 06:58, 2 staff.")
+  expect screen.contains("486 scheduled, 466 previewed.")
+}
+
+test "a change can be previewed for after midnight" {
+  set_time_limit(120s)
+  var desk = Desk()
+  expect desk.press("n".repeat(1075)).contains("23:55 running")
+  expect desk.press("g").contains("WEST/EAST from 00:05 (earliest), 2 staff.")
+}
+
 test "the advice can be previewed and scheduled whole" {
   var desk = Desk()
   advised = desk.app.watch.advised.booked

@@ -70,6 +70,20 @@ test "r finds a longer hold that helps only if the advice regroups" {
   expect desk.press("\rr").contains("No holds to suggest: the advice leaves no overload.")
 }
 
+test "r names all of seven holds, but only five of eight" {
+  var desk = Desk(4, 2)
+  screen = desk.press("r")
+  expect preview_text(screen) == [
+    "Hold ALB1251 6 min, ALB7862 10 min, GUL4092 7 min,",
+    "HRN7837 9 min, KES3940 9 min, PFN2557 20 min, SKU8339 20 min.",
+  ]
+  expect figures(screen)[0] == "120 to 62"
+
+  desk = Desk(48, 2)
+  expect preview_text(desk.press("r"))[1]
+    == "PFN4367 4 min, PFN6554 9 min, and 3 more, which d lists."
+}
+
 test "every suggested hold can be read at 80 by 24, however many there are" {
   set_time_limit(120s)
   var longest = 0
