@@ -1,0 +1,117 @@
+// Picks holds quickly, by taking the advised groupings as fixed. Each pick weighs every hold of
+// every departure, so this keeps its own counts. The other stages use the preview's figures.
+part of suggestion
+
+// One minute's flights in each block.
+type Counts = [Int; 12]
+
+fn counts_by(count: fn(Block) -> Int) -> Counts {
+  var counts = [0; 12]
+  for block in Block.all { counts[Int(block)] = count(block) }
+  counts
+}
+
+// `track` has the flight's own counts, for each minute from `take_off`.
+data Departure { callsign: Text, hold: Int, take_off: Minute, track: List<Counts> }
+
+fn Departure.of(flight: Flight) -> Departure {
+  take_off = flight.take_off().floor_div(60)
+  track = List.filled_by(
+    flight.route.span().end.ceil_div(60) - take_off,
+    flown => counts_by(block => if flight.is_in(block, take_off + flown) { 1 } else { 0 }),
+  )
+  Departure { callsign: flight.callsign, hold: flight.hold, take_off, track }
+}
+
+// It's in no block before its track or after it.
+fn Departure.counts_at(self, minute: Minute) -> Counts {
+  @track.get(minute - @take_off) else [0; 12]
+}
+
+// A minute's counts, once the departure has been held for `added` more minutes.
+fn Departure.moved(self, counts: Counts, minute: Minute, added: Int) -> Counts {
+  (was, will_be) = (@counts_at(minute), @counts_at(minute - added))
+  counts_by(block => counts[Int(block)] - was[Int(block)] + will_be[Int(block)])
+}
+
+// `counts` has every minute from `now` that a hold could reach, and `advised` those of the hour.
+data Outlook { now: Minute, counts: List<Counts>, advised: List<Grouping> }
+
+fn Outlook.of(watch: Watch) -> Outlook {
+  (now, known) = (watch.now(), watch.traffic)
+  Outlook {
+    now,
+    counts: List.filled_by(
+      known.empty_from(now) + longest_hold - now,
+      ahead => counts_by(block => Int(known.occupancy(block, now + ahead))),
+    ),
+    advised: List.filled_by(
+      watch.forecast.counts.size,
+      ahead => watch.advised.grouping_at(now + ahead),
+    ),
+  }
+}
+
+// A block's excess is the largest of its own and its parts'.
+fn block_excess(counts: Counts, block: Block) -> Int {
+  var excess = 0
+  for inner in Block.all {
+    if block.contains(inner) { excess = max(excess, counts[Int(inner)] - inner.capacity) }
+  }
+
+  excess
+}
+
+// The flight-minutes that `added` more minutes of hold would remove from the hour. It's none if
+// they'd raise a single sector's excess in any minute after it.
+fn Outlook.relief(self, departure: Departure, added: Int) -> Int? {
+  var removed = 0
+  for minute in departure.take_off..departure.take_off + departure.track.size + added {
+    before = @counts[minute - @now]
+    after = departure.moved(before, minute, added)
+    if after == before { continue }
+
+    if @advised.get(minute - @now) is some(grouping) {
+      removed += grouping.blocks.sum(
+        block => block_excess(before, block) - block_excess(after, block)
+      )
+    } else if Grouping.all_split.blocks.any(
+      single => block_excess(after, single) > block_excess(before, single)
+    ) {
+      return none
+    }
+  }
+
+  removed
+}
+
+// A tie goes to the earlier of the departures.
+fn Outlook.best_step(self, departures: [Departure]) -> Step? {
+  var best: Step? = none
+  for position, departure in departures {
+    for added in 1..=longest_hold - departure.hold {
+      step = Step { position, added, removed: @relief(departure, added) else continue }
+      if step.beats(best) { best = step }
+    }
+  }
+
+  best
+}
+
+// Picks holds one at a time, under the groupings that are advised now.
+fn search(watch: Watch) -> Holds {
+  var outlook = Outlook.of(watch), holds: Holds = Map()
+  var departures = holdable_flights(watch).map(flight => Departure.of(flight))
+  while outlook.best_step(departures) is some(step) {
+    edit departure = departures[step.position]
+    for ahead, edit counts in outlook.counts {
+      counts = departure.moved(counts, watch.now() + ahead, step.added)
+    }
+
+    departure.take_off += step.added
+    departure.hold += step.added
+    holds[departure.callsign] = departure.hold
+  }
+
+  holds
+}

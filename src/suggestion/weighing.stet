@@ -1,0 +1,26 @@
+// What the stages share: the flights to try, and how to tell what a hold is worth.
+part of suggestion
+
+// They're in order of callsign, which settles ties.
+fn holdable_flights(watch: Watch) -> List<Flight> {
+  claim every flight in watch.traffic.flights {
+    if may_hold(flight, flight.hold, watch.schedule.now) { result.has(flight) }
+  }
+
+  watch.traffic.flights
+    .filter(flight => flight.can_be_held(watch.now()))
+    .sorted_by(flight => flight.callsign)
+}
+
+fn outcome(watch: Watch, holds: Holds) -> Watch {
+  watch.with_holds(holds) else panic("the search tried a hold that isn't allowed")
+}
+
+// `added` more minutes for the departure at `position` remove so many flight-minutes.
+data Step { position: Size, added: Int, removed: Int }
+
+// It has to remove some. The most removed for each added minute wins, and then the fewest added.
+fn Step.beats(self, best: Step?) -> Bool {
+  other = best else return @removed > 0
+  (@removed * other.added, other.added) > (other.removed * @added, @added)
+}
