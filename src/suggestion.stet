@@ -20,7 +20,7 @@ pub spec fn helps(held: Watch, watch: Watch) -> Bool {
 spec fn is_needed(watch: Watch, holds: Holds, callsign: Text) -> Bool {
   opaque
   watch.with_holds(holds) is some(held)
-    and watch.with_holds(without(holds, callsign)) is some(rest)
+    and watch.with_holds(holds_except(holds, callsign)) is some(rest)
     and (rest.forecast.flight_minutes_over(rest.advised)
         > held.forecast.flight_minutes_over(held.advised)
       or not later.adds_nothing(rest.traffic, held.traffic, watch.schedule.now))
@@ -29,7 +29,7 @@ spec fn is_needed(watch: Watch, holds: Holds, callsign: Text) -> Bool {
 // This hold, by itself, either isn't allowed or doesn't help.
 spec fn is_no_use(watch: Watch, callsign: Text, hold: Hold) -> Bool {
   opaque
-  not (watch.with_holds(only(callsign, hold)) is some(held) and helps(held, watch))
+  not (watch.with_holds(single_hold(callsign, hold)) is some(held) and helps(held, watch))
 }
 
 spec fn has_no_useful_hold(watch: Watch) -> Bool {
@@ -50,14 +50,14 @@ pub fn suggest(watch: Watch) -> Holds? {
   // There's none only when no single new or longer hold would help.
   claim if result is none { has_no_useful_hold(watch) }
 
-  var picks = search(watch)
-  if picks.is_empty() { picks = try best_single_hold(watch) }
+  var candidates = pick_holds(watch)
+  if candidates.is_empty() { candidates = try best_single_hold(watch) }
 
-  holds = without_needless(watch, picks)
-  held = outcome(watch, holds)
+  holds = without_needless(watch, candidates)
+  held = held_watch(watch, holds)
   if held.advised_excess() >= watch.advised_excess()
       or not is_no_worse(held.traffic, watch.traffic, watch.now()) {
-    panic("the search suggested holds that don't help")
+    panic("the suggested holds don't help")
   }
 
   holds

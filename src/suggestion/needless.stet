@@ -1,7 +1,7 @@
 // Leaves out the holds that the others have made needless.
 part of suggestion
 
-fn without(holds: Holds, callsign: Text) -> Holds {
+fn holds_except(holds: Holds, callsign: Text) -> Holds {
   claim every other: Text {
     result.get(other) == if other == callsign { none } else { holds.get(other) }
   }
@@ -21,9 +21,9 @@ fn most_needless(watch: Watch, holds: Holds) -> Text? {
     every callsign, _ in holds { is_needed(watch, holds, callsign) }
   }
 
-  held = outcome(watch, holds)
+  held = held_watch(watch, holds)
   for callsign in holds.keys().sorted_by(each => (-added_minutes(watch, holds, each), each[..])) {
-    rest = outcome(watch, without(holds, callsign))
+    rest = held_watch(watch, holds_except(holds, callsign))
     if rest.advised_excess() <= held.advised_excess()
         and is_no_worse(rest.traffic, held.traffic, watch.now()) {
       return callsign
@@ -39,6 +39,6 @@ fn most_needless(watch: Watch, holds: Holds) -> Text? {
 fn without_needless(watch: Watch, take holds: Holds) -> Holds {
   claim every callsign, _ in result { is_needed(watch, result, callsign) }
 
-  while most_needless(watch, holds) is some(callsign) { holds = without(holds, callsign) }
+  while most_needless(watch, holds) is some(callsign) { holds = holds_except(holds, callsign) }
   holds
 }

@@ -35,11 +35,11 @@ fn Departure.moved(self, counts: Counts, minute: Minute, added: Int) -> Counts {
 }
 
 // `counts` has every minute from `now` that a hold could reach, and `advised` those of the hour.
-data Outlook { now: Minute, counts: List<Counts>, advised: List<Grouping> }
+data Workload { now: Minute, counts: List<Counts>, advised: List<Grouping> }
 
-fn Outlook.of(watch: Watch) -> Outlook {
+fn Workload.of(watch: Watch) -> Workload {
   (now, known) = (watch.now(), watch.traffic)
-  Outlook {
+  Workload {
     now,
     counts: List.filled_by(
       known.empty_from(now) + longest_hold - now,
@@ -64,7 +64,7 @@ fn block_excess(counts: Counts, block: Block) -> Int {
 
 // The flight-minutes that `added` more minutes of hold would remove from the hour. It's none if
 // they'd raise a single sector's excess in any minute after it.
-fn Outlook.relief(self, departure: Departure, added: Int) -> Int? {
+fn Workload.relief(self, departure: Departure, added: Int) -> Int? {
   var removed = 0
   for minute in departure.take_off..departure.take_off + departure.track.size + added {
     before = @counts[minute - @now]
@@ -85,13 +85,16 @@ fn Outlook.relief(self, departure: Departure, added: Int) -> Int? {
   removed
 }
 
+// `position` is the departure's place in the list that it was picked from.
+data Pick { position: Size, gain: Gain }
+
 // A tie goes to the earlier of the departures.
-fn Outlook.best_step(self, departures: [Departure]) -> Step? {
-  var best: Step? = none
+fn Workload.best_pick(self, departures: [Departure]) -> Pick? {
+  var best: Pick? = none
   for position, departure in departures {
     for added in 1..=longest_hold - departure.hold {
-      step = Step { position, added, removed: @relief(departure, added) else continue }
-      if step.beats(best) { best = step }
+      gain = Gain { added, removed: @relief(departure, added) else continue }
+      if gain.beats(best?.gain) { best = Pick { position, gain } }
     }
   }
 
@@ -99,17 +102,17 @@ fn Outlook.best_step(self, departures: [Departure]) -> Step? {
 }
 
 // Picks holds one at a time, under the groupings that are advised now.
-fn search(watch: Watch) -> Holds {
-  var outlook = Outlook.of(watch), holds: Holds = Map()
+fn pick_holds(watch: Watch) -> Holds {
+  var workload = Workload.of(watch), holds: Holds = Map()
   var departures = holdable_flights(watch).map(flight => Departure.of(flight))
-  while outlook.best_step(departures) is some(step) {
-    edit departure = departures[step.position]
-    for ahead, edit counts in outlook.counts {
-      counts = departure.moved(counts, watch.now() + ahead, step.added)
+  while workload.best_pick(departures) is some(Pick { position, gain }) {
+    edit departure = departures[position]
+    for ahead, edit counts in workload.counts {
+      counts = departure.moved(counts, watch.now() + ahead, gain.added)
     }
 
-    departure.take_off += step.added
-    departure.hold += step.added
+    departure.take_off += gain.added
+    departure.hold += gain.added
     holds[departure.callsign] = departure.hold
   }
 

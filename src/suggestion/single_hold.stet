@@ -2,13 +2,15 @@
 // finds those that help only if the advice regroups.
 part of suggestion
 
-fn only(callsign: Text, hold: Hold) -> Holds {
+fn single_hold(callsign: Text, hold: Hold) -> Holds {
   claim every other: Text {
     result.get(other) == if other == callsign { hold } else { none }
   }
 
   Map.of_pairs([(callsign, hold)])
 }
+
+data SingleHold { holds: Holds, gain: Gain }
 
 // The one hold that removes the most for each added minute.
 fn best_single_hold(watch: Watch) -> Holds? {
@@ -18,9 +20,9 @@ fn best_single_hold(watch: Watch) -> Holds? {
   if overload == 0 { return none }
 
   flights = holdable_flights(watch)
-  var best: Step? = none
-  for position, flight in flights {
-    invariant best is not none or every tried in flights[..position] {
+  var best: SingleHold? = none
+  for done, flight in flights {
+    invariant best is not none or every tried in flights[..done] {
       every hold in tried.hold + 1..=20 { is_no_use(watch, tried.callsign, hold) }
     }
 
@@ -28,13 +30,14 @@ fn best_single_hold(watch: Watch) -> Holds? {
       invariant best is not none
         or every shorter in flight.hold + 1..hold { is_no_use(watch, flight.callsign, shorter) }
 
-      held = outcome(watch, only(flight.callsign, hold))
-      step = Step { position, added: hold - flight.hold, removed: overload - held.advised_excess() }
-      if step.beats(best) and is_no_worse(held.traffic, watch.traffic, watch.now()) { best = step }
+      holds = single_hold(flight.callsign, hold)
+      held = held_watch(watch, holds)
+      gain = Gain { added: hold - flight.hold, removed: overload - held.advised_excess() }
+      if gain.beats(best?.gain) and is_no_worse(held.traffic, watch.traffic, watch.now()) {
+        best = SingleHold { holds, gain }
+      }
     }
   }
 
-  step = try best
-  flight = flights[step.position]
-  only(flight.callsign, flight.hold + step.added)
+  best?.holds
 }

@@ -12,15 +12,16 @@ fn holdable_flights(watch: Watch) -> List<Flight> {
     .sorted_by(flight => flight.callsign)
 }
 
-fn outcome(watch: Watch, holds: Holds) -> Watch {
-  watch.with_holds(holds) else panic("the search tried a hold that isn't allowed")
+// The watch as a preview of these holds would show it.
+fn held_watch(watch: Watch, holds: Holds) -> Watch {
+  watch.with_holds(holds) else panic("only holds that are allowed are weighed")
 }
 
-// `added` more minutes for the departure at `position` remove so many flight-minutes.
-data Step { position: Size, added: Int, removed: Int }
+// `added` more minutes of hold take `removed` flight-minutes of overload out of the hour.
+data Gain { added: Int, removed: Int }
 
 // It has to remove some. The most removed for each added minute wins, and then the fewest added.
-fn Step.beats(self, best: Step?) -> Bool {
+fn Gain.beats(self, best: Gain?) -> Bool {
   other = best else return @removed > 0
   (@removed * other.added, other.added) > (other.removed * @added, @added)
 }
