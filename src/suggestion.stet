@@ -4,6 +4,7 @@ part suggestion/picks, suggestion/single_hold, suggestion/needless, suggestion/w
 
 import ./airspace { Block, Grouping }
 import ./clock { Minute }
+import ./forecast { Forecast }
 import ./later { is_no_worse }
 import ./traffic { Flight, Hold, Holds, longest_hold, may_hold }
 import ./watch { Watch }

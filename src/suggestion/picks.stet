@@ -2,11 +2,13 @@
 // every departure, so this keeps its own counts. The other stages use the preview's figures.
 part of suggestion
 
-// One minute's flights in each block.
-type Counts = [Int; 12]
+// One minute's flights in each block, in the order of `Block.all`.
+type Counts = [Int; Block.all.size]
+
+const no_flights: Counts = [0; Block.all.size]
 
 fn counts_by(count: fn(Block) -> Int) -> Counts {
-  var counts = [0; 12]
+  var counts = no_flights
   for block in Block.all { counts[Int(block)] = count(block) }
   counts
 }
@@ -25,7 +27,7 @@ fn Departure.of(flight: Flight) -> Departure {
 
 // It's in no block before its track or after it.
 fn Departure.counts_at(self, minute: Minute) -> Counts {
-  @track.get(minute - @take_off) else [0; 12]
+  @track.get(minute - @take_off) else no_flights
 }
 
 // A minute's counts, once the departure has been held for `added` more minutes.
@@ -60,6 +62,19 @@ fn block_excess(counts: Counts, block: Block) -> Int {
   }
 
   excess
+}
+
+// A preview counts overload by `Forecast.excess`, so the picks have to agree with it, or they might
+// not help.
+pub proof fn block_excess_matches_forecast(
+  counts: Counts,
+  hour: Forecast,
+  block: Block,
+  minute: Minute,
+) {
+  claim if every each: Block { counts[Int(each)] == hour.count(each, minute) } {
+    block_excess(counts, block) == hour.excess(block, minute)
+  }
 }
 
 // The flight-minutes that `added` more minutes of hold would remove from the hour. It's none if
