@@ -1,12 +1,13 @@
 // The state of the display, and what the manager can do to it.
 import ./airspace { Block, Sector }
-import ./clock { Minute, minute_text, second_text }
+import ./clock { Minute }
+import ./notices
 import ./peaks { Peak }
 import ./release { can_release, is_released, releases }
 import ./schedule { Change, Schedule, Staff }
 import ./stopwatch { Stopwatch }
 import ./suggestion { helps, suggest }
-import ./traffic { Flight, Hold, Holds, hold_notice_minutes, moves_with_notice }
+import ./traffic { Flight, Hold, Holds, moves_with_notice }
 import ./watch { Proposal, Watch }
 
 // What the middle of the screen shows.
@@ -107,11 +108,8 @@ pub fn App.listed_flights(self) -> List<Flight> {
 pub fn App.change_staff(edit self, step: Int) {
   @notice.clear()
   @close_preview()  // It might need the controller who is leaving.
-  staff = Staff.of(@watch.schedule.staff + step)
-    else return @notice.add("A watch has from 1 to 6 controllers.")
-  if not @watch.set_staff(staff) {
-    @notice = "Everyone is working or booked. Combine blocks or cancel a change first."
-  }
+  staff = Staff.of(@watch.schedule.staff + step) else return @notice.add(notices.staff_out_of_range)
+  if not @watch.set_staff(staff) { @notice = notices.staff_needed }
 }
 
 // An earlier "Scheduled." mustn't seem to be about this preview.
@@ -162,12 +160,7 @@ pub fn App.preview_suggestion(edit self) {
     or @preview is some(:holds(proposed)) and helps(proposed.outcome, @watch)
 
   holds = suggest(@watch) else {
-    @notice = if @watch.advised_excess() == 0 {
-      "No holds to suggest: the advice leaves no overload."
-    } else {
-      "No single new or longer hold cuts the overload without adding to a later one."
-    }
-
+    @notice = notices.nothing_to_suggest(@watch)
     return
   }
 
@@ -190,12 +183,7 @@ pub fn App.preview_release_all(edit self) {
 
   holds = releases(@watch.traffic, @watch.now())
   if holds.is_empty() {
-    @notice = if @watch.held_departures().is_empty() {
-      "There's nothing to release: no departure is held."
-    } else {
-      "There's nothing to release in time: a take-off needs {hold_notice_minutes} min notice."
-    }
-
+    @notice = notices.nothing_to_release(@watch)
     return
   }
 
@@ -205,30 +193,15 @@ pub fn App.preview_release_all(edit self) {
 pub fn App.hold_selected(edit self) {
   listed = @listed_flights()
   row = listed.get(@flight_row) else {
-    @notice = "There's no flight to hold."
+    @notice = notices.no_flight_to_hold
     return
   }
 
   // The row may show a previewed hold, and not the one that's set.
   flight = copy (@watch.traffic.find(row.callsign) else panic("a preview has the same flights"))
   if not @preview_hold(row.callsign, if flight.hold > 0 { flight.hold } else { default_hold }) {
-    @notice = refusal_text(flight, @watch.now())
+    @notice = notices.cannot_hold(flight, @watch.now())
   }
-}
-
-// Why a flight can't be held, given that it can't.
-fn refusal_text(flight: Flight, now: Minute) -> Text {
-  time = second_text(flight.take_off())
-  why: Text = if flight.airport() is none {
-    "it comes from outside the airspace"
-  } else if not flight.is_departing(now) {
-    "it took off at {time}"
-  } else {
-    "take-off at {time} is under {hold_notice_minutes} min away"
-  }
-
-  what = if flight.hold > 0 { "'s hold can't be changed" } else { " can't be held" }
-  "{flight.callsign}{what}: {why}."
 }
 
 spec fn App.is_holding_by_hand(self) -> Bool {
@@ -247,9 +220,7 @@ pub fn App.preview_release(edit self) {
   claim (old self).is_holding_by_hand() or identical(self, old self)
 
   some(:holds(HoldPreview { kind: :by_hand(callsign), .. })) = @preview else return
-  if not @preview_hold(callsign, 0) {
-    @notice = "It's too late to release it: a take-off needs {hold_notice_minutes} min notice."
-  }
+  if not @preview_hold(callsign, 0) { @notice = notices.too_late_to_release }
 }
 
 pub fn App.close_preview(edit self) { @preview = none }
@@ -264,21 +235,19 @@ pub fn App.confirm_preview(edit self) {
   is_different = @plan().booked != @watch.schedule.booked
   preview = @preview.take() else return
   @notice = match preview {
-    :schedule(proposal) if is_different and @watch.book(proposal) => "Scheduled."
+    :schedule(proposal) if is_different and @watch.book(proposal) => notices.scheduled
     :holds(proposed) if proposed.outcome != @watch => {
       @watch = proposed.outcome
-      if proposed.holds.all((_, hold) => hold == 0) { "Released." } else { "Held." }
+      notices.holds_set(proposed.holds)
     }
-    else => "That changes nothing."
+    else => notices.unchanged
   }
 }
 
 pub fn App.cancel_last(edit self) {
   @close_preview()
-  @notice = match (@watch.cancel_last(), @watch.schedule.handover) {
-    (some(change), _) => "Canceled the change at {minute_text(change.at)}."
-    (none, some(change)) =>
-      "The handover for {minute_text(change.at)} has begun, so it can't be canceled."
-    (none, none) => "No change is scheduled."
+  @notice = match @watch.cancel_last() {
+    some(change) => notices.canceled(change)
+    none => notices.nothing_to_cancel(@watch.schedule)
   }
 }

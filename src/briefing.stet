@@ -6,11 +6,12 @@ import ./app { App, HoldPreview }
 import ./clock { Minute, minute_text, second_text }
 import ./later
 import ./next_step { Step }
+import ./notices
 import ./overload { Reason }
 import ./release { Saving }
 import ./schedule { Change, Schedule, handover_minutes }
 import ./styles
-import ./traffic { Holds, hold_notice_minutes }
+import ./traffic { Holds }
 import ./watch { Proposal, Watch }
 
 // Each topic has a fixed height, so that the chart doesn't jump as the words change.
@@ -102,7 +103,7 @@ fn release_text(watch: Watch, outcome: Watch) -> Text {
   if kept == 0 { return text }
 
   staying = kept.with_noun("flight stays", "flights stay")
-  "{text}\n{staying} held: a take-off needs {hold_notice_minutes} min notice."
+  "{text}\n{staying} held: {notices.take_off_rule}."
 }
 
 // This is shown whatever else is on the screen, and no key dismisses it.
