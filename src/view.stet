@@ -128,7 +128,7 @@ fn schedule_keys(edit app: App) {
 fn hold_keys(edit app: App) {
   if ui.is_pressed(:char('[')) { app.move_previewed_hold(-1) }
   if ui.is_pressed(:char(']')) { app.move_previewed_hold(1) }
-  if ui.is_pressed(:char('0')) { app.preview_release() }
+  if ui.is_pressed(:char('0')) { app.zero_previewed_hold() }
   if ui.is_pressed(:enter, help: "set") { app.confirm_preview() }
 }
 

@@ -4,15 +4,15 @@ part of app
 const default_hold = 5
 
 // Returns false, and changes nothing, if any of the holds isn't allowed.
-fn App.preview_holds(edit self, take holds: Holds, take kind: HoldKind) -> Bool {
+fn App.open_hold_preview(edit self, take holds: Holds, take kind: HoldKind) -> Bool {
   outcome = @watch.with_holds(holds) else return false
   @notice.clear()
   (@preview, @page) = (:holds(HoldPreview { holds, kind, outcome }), :chart)
   true
 }
 
-fn App.preview_hold(edit self, callsign: Text, hold: Hold) -> Bool {
-  @preview_holds(Map.of_pairs([(callsign, hold)]), :by_hand(callsign))
+fn App.propose_by_hand(edit self, callsign: Text, hold: Hold) -> Bool {
+  @open_hold_preview(Map.of_pairs([(callsign, hold)]), :by_hand(callsign))
 }
 
 pub fn App.hold_selected(edit self) {
@@ -24,7 +24,7 @@ pub fn App.hold_selected(edit self) {
 
   // The row may show a previewed hold, and not the one that's set.
   flight = copy (@watch.traffic.find(row.callsign) else panic("a preview has the same flights"))
-  if not @preview_hold(row.callsign, if flight.hold > 0 { flight.hold } else { default_hold }) {
+  if not @propose_by_hand(row.callsign, if flight.hold > 0 { flight.hold } else { default_hold }) {
     @notice = notices.cannot_hold(flight, @watch.now())
   }
 }
@@ -38,14 +38,14 @@ pub fn App.move_previewed_hold(edit self, minutes: Int) {
   claim (old self).is_holding_by_hand() or identical(self, old self)
 
   some(:holds(HoldPreview { holds, kind: :by_hand(callsign), .. })) = @preview else return
-  if Hold.of(holds[callsign] + minutes) is some(hold) { _ = @preview_hold(callsign, hold) }
+  if Hold.of(holds[callsign] + minutes) is some(hold) { _ = @propose_by_hand(callsign, hold) }
 }
 
-pub fn App.preview_release(edit self) {
+pub fn App.zero_previewed_hold(edit self) {
   claim (old self).is_holding_by_hand() or identical(self, old self)
 
   some(:holds(HoldPreview { kind: :by_hand(callsign), .. })) = @preview else return
-  if not @preview_hold(callsign, 0) { @notice = notices.too_late_to_release }
+  if not @propose_by_hand(callsign, 0) { @notice = notices.too_late_to_release }
 }
 
 pub fn App.preview_suggestion(edit self) {
@@ -57,7 +57,7 @@ pub fn App.preview_suggestion(edit self) {
     return
   }
 
-  if not @preview_holds(holds, :suggestion) { panic("suggested holds are allowed") }
+  if not @open_hold_preview(holds, :suggestion) { panic("suggested holds are allowed") }
 }
 
 pub fn App.preview_release_all(edit self) {
@@ -80,5 +80,5 @@ pub fn App.preview_release_all(edit self) {
     return
   }
 
-  if not @preview_holds(holds, :release_all) { panic("these releases are allowed") }
+  if not @open_hold_preview(holds, :release_all) { panic("these releases are allowed") }
 }

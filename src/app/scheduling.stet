@@ -2,12 +2,12 @@
 part of app
 
 // An earlier "Scheduled." mustn't seem to be about this preview.
-fn App.open_preview(edit self, proposal: Proposal) {
+fn App.open_schedule_preview(edit self, proposal: Proposal) {
   @notice.clear()
   @preview = :schedule(proposal)
 }
 
-pub fn App.preview_advice(edit self) { @open_preview(:advice) }
+pub fn App.preview_advice(edit self) { @open_schedule_preview(:advice) }
 
 // Steps around the groupings that there are controllers for. The first step sets the change at the
 // cursor, which is then free to look around the rest of the preview.
@@ -22,14 +22,14 @@ pub fn App.preview_grouping(edit self, step: Int) {
   choices = airspace.groupings_for(@watch.schedule.staff)
   position = choices.find(shown.grouping) else panic("a grouping that's shown has its controllers")
   grouping = choices[(position + step).floor_mod(choices.size)]
-  @open_preview(:change(Change { ..shown, grouping }))
+  @open_schedule_preview(:change(Change { ..shown, grouping }))
 }
 
 // The change stops at the earliest minute that a handover allows, and at the end of the hour.
 pub fn App.move_previewed_change(edit self, minutes: Int) {
   some(:schedule(:change(change))) = @preview else return
   at = (change.at + minutes).clamp(@watch.schedule.earliest(), @watch.forecast.end() - 1)
-  @open_preview(:change(Change { ..change, at }))
+  @open_schedule_preview(:change(Change { ..change, at }))
 }
 
 pub fn App.cancel_last(edit self) {
