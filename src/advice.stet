@@ -3,7 +3,7 @@
 part proofs/advice
 
 import ./airspace { Grouping }
-import ./clock { Minute }
+import ./exercise_time { Minute }
 import ./forecast { Forecast }
 import ./schedule {
   Change, Schedule, Staff, gives_notice, handover_minutes, is_workable, starts_like, worked_at,

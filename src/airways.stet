@@ -1,7 +1,7 @@
 // The made-up airways, and how busy each one is as an exercise goes on.
 import random
 import ./airspace { Airport, Point }
-import ./clock { Minute, Second }
+import ./exercise_time { Minute, Second }
 import ./route { Fix, Route }
 
 // The same number always gives the same traffic.

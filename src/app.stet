@@ -2,7 +2,7 @@
 part app/browsing, app/scheduling, app/holding
 
 import ./airspace { Block, Sector }
-import ./clock { Minute }
+import ./exercise_time { Minute }
 import ./notices
 import ./peaks { Peak }
 import ./release { can_release, is_released, releases }

@@ -3,7 +3,7 @@ import extra/term_ui as ui
 import extra/tui { Style }
 import ./airspace { Block, Grouping }
 import ./app { App, HoldPreview }
-import ./clock { Minute, minute_text, second_text }
+import ./exercise_time { Minute, minute_text, second_text }
 import ./later
 import ./next_step { Step }
 import ./notices

@@ -3,7 +3,7 @@
 import extra/tui { Frame, Style }
 import ./airspace { Block, Sector }
 import ./app { App }
-import ./clock { Minute, minute_text }
+import ./exercise_time { Minute, minute_text }
 import ./forecast { Forecast, horizon_minutes }
 import ./overload { Verdict }
 import ./schedule { Schedule, handover_minutes }

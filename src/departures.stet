@@ -1,7 +1,7 @@
 // The page of the flights that have yet to take off.
 import extra/term_ui as ui
 import ./app { App }
-import ./clock { second_text }
+import ./exercise_time { second_text }
 import ./traffic { Flight }
 import ./watch { Watch }
 

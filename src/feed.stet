@@ -2,7 +2,7 @@
 // manager does.
 import random { Rng }
 import ./airways { Airway, Exercise, timed_route }
-import ./clock { Minute, minute_text }
+import ./exercise_time { Minute, minute_text }
 import ./route { Route }
 import ./traffic { Traffic }
 

@@ -1,7 +1,7 @@
 // Lists the flights behind the selected count, and follows one of them through the sectors.
 import extra/term_ui as ui
 import ./app { App }
-import ./clock { Minute, Span, minute_text, second_text }
+import ./exercise_time { Minute, Span, minute_text, second_text }
 import ./route { Passage, Route }
 import ./styles
 import ./traffic { Flight }

@@ -1,6 +1,6 @@
 // The occupancy of every block in each minute of the coming hour.
 import ./airspace { Block, Grouping }
-import ./clock { Minute }
+import ./exercise_time { Minute }
 import ./schedule { Schedule }
 import ./traffic { Traffic, is_present }
 

@@ -1,7 +1,7 @@
 // The overload after the charted hour, into which a hold can push a peak. No groupings are planned
 // that far ahead, so it's judged by single sectors.
 import ./airspace { Block, Grouping }
-import ./clock { Minute }
+import ./exercise_time { Minute }
 import ./forecast { horizon_minutes }
 import ./traffic { Traffic, is_present }
 

@@ -1,5 +1,5 @@
 // The words that say what a key did, or why it did nothing.
-import ./clock { Minute, minute_text, second_text }
+import ./exercise_time { Minute, minute_text, second_text }
 import ./schedule { Change, Schedule }
 import ./traffic { Flight, Holds, hold_notice_minutes }
 import ./watch { Watch }

@@ -1,6 +1,6 @@
 // Tells the overloads that a better plan would clear from those that are unavoidable.
 import ./airspace { Block, Grouping }
-import ./clock { Minute }
+import ./exercise_time { Minute }
 import ./forecast { Forecast }
 import ./schedule { Schedule, gives_notice, handover_minutes }
 

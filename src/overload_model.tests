@@ -1,7 +1,7 @@
 // What the two overload lines have to say. It's worked out from the traffic, without the forecast
 // or the overload module, so that a slip in either shows as a difference.
 import ./airspace { Block, Grouping, Sector }
-import ./clock { Minute, minute_text }
+import ./exercise_time { Minute, minute_text }
 import ./schedule { Schedule }
 import ./watch { Watch }
 

@@ -1,6 +1,6 @@
 // The minutes that are most worth a look.
 import ./airspace { Block }
-import ./clock { Minute }
+import ./exercise_time { Minute }
 import ./forecast { Forecast }
 import ./schedule { Schedule }
 

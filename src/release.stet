@@ -1,5 +1,5 @@
 // Releasing all the holds at once: which of them can go, and what that comes to.
-import ./clock { Minute }
+import ./exercise_time { Minute }
 import ./traffic { Holds, Traffic, may_hold }
 
 pub spec fn can_release(traffic: Traffic, now: Int) -> Bool {

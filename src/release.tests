@@ -1,4 +1,4 @@
-import ./clock { Second }
+import ./exercise_time { Second }
 import ./helpers { route_of }
 import ./traffic { Hold }
 

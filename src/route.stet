@@ -1,7 +1,7 @@
 // Where and when a route enters and leaves each sector. The arithmetic is in whole numbers, so the
 // second when a flight leaves one sector is exactly the second when it enters the next.
 import ./airspace { Extent, Point, Sector, Volume }
-import ./clock { Second, Span }
+import ./exercise_time { Second, Span }
 
 pub data Fix { time: Second, point: Point }
 

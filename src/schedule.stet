@@ -1,7 +1,7 @@
 // Which grouping is worked when. The rules on staff and notice are claims of the Schedule type, so
 // they hold for the real schedule, for a preview and for a recommendation alike.
 import ./airspace { Grouping }
-import ./clock { Minute }
+import ./exercise_time { Minute }
 
 pub const handover_minutes = 10
 

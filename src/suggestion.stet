@@ -3,7 +3,7 @@
 part suggestion/picks, suggestion/single_hold, suggestion/needless, suggestion/weighing
 
 import ./airspace { Block, Grouping }
-import ./clock { Minute }
+import ./exercise_time { Minute }
 import ./forecast { Forecast }
 import ./later { is_no_worse }
 import ./traffic { Flight, Hold, Holds, longest_hold, may_hold }

@@ -1,6 +1,6 @@
 // The flights that are known, their holds, and which of them are in a block in a given minute.
 import ./airspace { Airport, Block, Sector }
-import ./clock { Minute, Second, Span }
+import ./exercise_time { Minute, Second, Span }
 import ./route { Route, is_delayed, is_inside }
 
 pub const longest_hold = 20

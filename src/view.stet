@@ -4,8 +4,8 @@ import extra/tui { Style }
 import ./app { App }
 import ./briefing
 import ./chart
-import ./clock { minute_text }
 import ./departures
+import ./exercise_time { minute_text }
 import ./flight_list
 import ./help
 import ./schedule { Schedule, handover_minutes }

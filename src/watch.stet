@@ -2,7 +2,7 @@
 import ./advice { recommend }
 import ./airspace { Grouping }
 import ./airways { Exercise }
-import ./clock { Minute }
+import ./exercise_time { Minute }
 import ./feed { Update }
 import ./forecast { Forecast, is_forecast_of }
 import ./schedule { Change, Schedule, Staff, gives_notice }

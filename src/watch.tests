@@ -1,5 +1,5 @@
 import ./airspace { Block, Sector }
-import ./clock { second_text }
+import ./exercise_time { second_text }
 import ./helpers { holding }
 import ./later
 

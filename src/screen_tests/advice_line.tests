@@ -1,7 +1,7 @@
 // The words of the Advice line, and what comes of doing as they say.
 import ../airspace { Grouping }
 import ../airways { Exercise }
-import ../clock { minute_text }
+import ../exercise_time { minute_text }
 import ../schedule { Staff }
 import ./desk { Desk, right }
 import ./reading { line_of }

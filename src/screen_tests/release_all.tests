@@ -1,6 +1,6 @@
 // Releasing all the holds with u.
 import ../airways { Exercise }
-import ../clock { second_text }
+import ../exercise_time { second_text }
 import ../schedule { Schedule }
 import ../watch { Watch }
 import ./desk { Desk, escape }
