@@ -7,7 +7,6 @@ import ./notices
 import ./peaks { Peak }
 import ./release { can_release, is_released, releases }
 import ./schedule { Change, Schedule, Staff }
-import ./stopwatch { Stopwatch }
 import ./suggestion { helps, suggest }
 import ./traffic { Flight, Hold, Holds, moves_with_notice }
 import ./watch { Proposal, Watch }
@@ -32,8 +31,6 @@ pub type App {
   pub readonly preview: Preview? = none,
   pub page: Page = :chart,
   pub flight_row: Size = 0,
-  pub is_paused: Bool = false,
-  pub stopwatch: Stopwatch = Stopwatch.new(),
   // What the last key did, or why it did nothing.
   pub notice: Text = "",
 }
@@ -46,10 +43,6 @@ pub type App {
   claim every method except [advance, confirm_preview] { @watch.traffic == old @watch.traffic }
 
 pub fn App.new(take watch: Watch) -> App { App { cursor: watch.now(), watch } }
-
-// The clock waits while a page is read, and during a preview, so that it can't change just before
-// Enter books it.
-pub fn App.is_waiting(self) -> Bool { @preview is not none or @page != :chart }
 
 // The watch that's drawn.
 pub fn App.shown(self) -> read Watch {

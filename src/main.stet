@@ -8,6 +8,7 @@ import terminal
 import extra/term_ui as ui
 import ./airways { Exercise }
 import ./app { App }
+import ./running_clock { RunningClock }
 import ./schedule { Staff }
 import ./view
 import ./watch { Watch }
@@ -26,12 +27,15 @@ Options is cli.Cli
 // How long the program has to finish after a signal such as SIGTERM.
 const time_to_stop = 5s
 
+// All that the view keeps from one event to the next.
+data State { app: App, clock: RunningClock }
+
 // Takes over the terminal, runs the view until it ends, and then puts the terminal back.
-fn run_on_screen(edit app: App, pace: Pace) -> ui.Ending {
+fn run_on_screen(edit state: State) -> ui.Ending {
   (ending, received) = terminal.full_screen(time_to_stop, screen => with ScreenIo = screen.io() {
     options = ui.Options { uses_mouse: false, uses_alt: false }
-    ui.run(edit app, options, (edit draft, edit provider) => with ui.View = edit provider {
-      view.show(edit draft, pace)
+    ui.run(edit state, options, (edit draft, edit provider) => with ui.View = edit provider {
+      view.show(edit draft.app, edit draft.clock)
     })
   })
 
@@ -42,8 +46,9 @@ fn run_on_screen(edit app: App, pace: Pace) -> ui.Ending {
 
 fn main() -> u8 {
   options = cli.read<Options>("outlook") catch e { return cli.report(e) }
-  var app = App.new(Watch.new(options.exercise, options.staff))
-  ending = run_on_screen(edit app, options.pace) catch e {
+  app = App.new(Watch.new(options.exercise, options.staff))
+  var state = State { app, clock: RunningClock.new(options.pace) }
+  ending = run_on_screen(edit state) catch e {
     return io.report(1, "outlook: can't use the terminal: {e}")
   }
 

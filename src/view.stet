@@ -8,49 +8,35 @@ import ./departures
 import ./exercise_time { minute_text }
 import ./flight_list
 import ./help
+import ./running_clock { ClockState, RunningClock }
 import ./schedule { Schedule, handover_minutes }
-import ./stopwatch { Stopwatch }
 import ./styles
 import ./watch { Watch }
 
 const notice_time = 4s
 
-// `pace` is how long a minute of the exercise lasts.
-pub fn show(edit app: App, pace: Duration) {
+pub fn show(edit app: App, edit clock: RunningClock) {
   // Only Enter confirms a preview, which is the one way to set a hold.
   claim before App.confirm_preview(_) { last ui.is_pressed(key: :enter) returned true }
 
-  run_clock(edit app, pace)
-  ui.with_size((columns, rows) => lay_out(edit app, columns, rows))
+  clock.run(edit app)
+  ui.with_size((columns, rows) => lay_out(edit app, clock, columns, rows))
 
   cursor_keys(edit app)
-  if app.page is :chart { chart_keys(edit app) } else { page_keys(edit app) }
+  if app.page is :chart { chart_keys(edit app, edit clock) } else { page_keys(edit app) }
   if ui.is_pressed(:char('?'), help: "help") { app.toggle_page(:help) }
   if ui.is_pressed(:char('q'), help: "quit") { ui.quit() }
 }
 
-// The view runs again after each key, so the stopwatch stops and starts at the key's own time.
-fn run_clock(edit app: App, pace: Duration) {
-  now = ui.elapsed()
-  if app.is_paused or app.is_waiting() { return app.stopwatch.stop(now) }
-  app.stopwatch.start(now)
-
-  // A new name or delay is a new timer, so it counts from when the stopwatch last started.
-  if ui.after("minute {app.watch.now()}", pace - app.stopwatch.counted) {
-    app.advance()
-    app.stopwatch.lap(now, pace)
-  }
-}
-
 // The overload marks and their summary come first on a small terminal. What's above them is drawn
 // only in the rows that they can spare, and what's below them is cut off by the screen's edge.
-fn lay_out(edit app: App, columns: Size, rows: Size) {
+fn lay_out(edit app: App, clock: RunningClock, columns: Size, rows: Size) {
   plan = app.plan()
   wrapped_rows = chart.overload_rows(columns)
   spare_rows = rows - 2 * wrapped_rows
   has_timeline = columns >= chart.min_columns and spare_rows >= 3
 
-  if spare_rows >= 1 { header(app, columns) }
+  if spare_rows >= 1 { header(app, clock, columns) }
   if has_timeline {
     ui.canvas(height: :fixed(1), (edit frame) => chart.draw_axis(edit frame, app))
   }
@@ -73,7 +59,7 @@ fn lay_out(edit app: App, columns: Size, rows: Size) {
   ui.row(padding: (1, 0), () => ui.key_help())
 }
 
-fn chart_keys(edit app: App) {
+fn chart_keys(edit app: App, edit clock: RunningClock) {
   if ui.is_pressed(:up) { app.select_above() }
   if ui.is_pressed(:down) { app.select_below() }
   if ui.is_pressed(:char('f'), help: "flights") { app.toggle_page(:flights) }
@@ -87,7 +73,7 @@ fn chart_keys(edit app: App) {
   if ui.is_pressed(:char('G')) { app.preview_grouping(-1) }
   if ui.is_pressed(:char('r')) { app.preview_suggestion() }
   if ui.is_pressed(:char('u')) { app.preview_release_all() }
-  if app.preview is none { watch_keys(edit app) } else { preview_keys(edit app) }
+  if app.preview is none { watch_keys(edit app, edit clock) } else { preview_keys(edit app) }
 }
 
 fn page_keys(edit app: App) {
@@ -100,14 +86,10 @@ fn page_keys(edit app: App) {
   }
 }
 
-fn watch_keys(edit app: App) {
+fn watch_keys(edit app: App, edit clock: RunningClock) {
   if ui.is_pressed(:char('a'), help: "advice") { app.preview_advice() }
-  if ui.is_pressed(:char(' '), help: "pause") { app.is_paused = not app.is_paused }
-  if ui.is_pressed(:char('n')) {
-    app.advance()
-    app.stopwatch = Stopwatch.new()
-  }
-
+  if ui.is_pressed(:char(' '), help: "pause") { clock.toggle_pause() }
+  if ui.is_pressed(:char('n')) { clock.step(edit app) }
   if ui.is_pressed(:char('x')) { app.cancel_last() }
   if ui.is_pressed(:char('+')) { app.change_staff(1) }
   if ui.is_pressed(:char('-')) { app.change_staff(-1) }
@@ -140,8 +122,9 @@ fn cursor_keys(edit app: App) {
   if ui.is_pressed(:char('p'), help: "peak") { app.select_next_peak() }
 }
 
-fn header(app: App, columns: Size) {
-  title = "{minute_text(app.watch.now())} {clock_state(app)}  Outlook #{app.watch.exercise}"
+fn header(app: App, clock: RunningClock, columns: Size) {
+  state = state_text(clock.state(app))
+  title = "{minute_text(app.watch.now())} {state}  Outlook #{app.watch.exercise}"
   ui.row(gap: 1, padding: (1, 0), style: Style { reverse: true }, () => {
     ui.label(title)
     ui.spacer()
@@ -158,9 +141,10 @@ fn resources_text(watch: Watch, room: Int) -> Text {
     else "{held}  {staff}"
 }
 
-fn clock_state(app: App) -> Str {
-  if app.is_waiting() { return "WAITING" }
-  if app.is_paused { "PAUSED " } else { "running" }
+table state_text(state: ClockState) -> Str {
+  :running => "running"
+  :paused  => "PAUSED "
+  :waiting => "WAITING"
 }
 
 // Inside `with_size`, a page gets only the rows that are left over, however many it wants.

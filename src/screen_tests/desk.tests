@@ -3,6 +3,7 @@ import extra/term_ui as ui
 import ../airways { Exercise }
 import ../app { App }
 import ../overload_model { OverloadLines, expected_lines }
+import ../running_clock { RunningClock }
 import ../schedule { Staff }
 import ../view { show }
 import ../watch { Watch }
@@ -15,17 +16,22 @@ pub const up = "\x1b[A"
 pub const down = "\x1b[B"
 pub const escape = "\x1b"
 
-pub data Desk { app: App, session: ui.Session }
+pub data Desk { app: App, clock: RunningClock, session: ui.Session }
 
 pub fn Desk.new(exercise: Exercise = 1, staff: Staff = 4, size: (Int, Int) = (80, 24)) -> Desk {
-  var desk = Desk { app: App.new(Watch.new(exercise, staff)), session: ui.Session.new(size) }
+  var desk = Desk {
+    app: App.new(Watch.new(exercise, staff)),
+    clock: RunningClock.new(test_pace),
+    session: ui.Session.new(size),
+  }
+
   _ = desk.screen()
   desk
 }
 
 pub fn Desk.screen(edit self) -> Text {
   @session
-    .render((edit provider) => with ui.View = edit provider { show(edit @app, test_pace) })
+    .render((edit provider) => with ui.View = edit provider { show(edit @app, edit @clock) })
     .text()
 }
 
