@@ -124,7 +124,7 @@ fn reason_text(reason: Reason) -> Text {
   match reason {
     :too_soon => "too soon for a handover"
     :needs_staff(controllers) => "needs {controllers} controllers"
-    :too_busy => "no grouping clears it"
+    :hopeless => "no grouping clears it"
     :least_bad => "the least bad choice"
   }
 }

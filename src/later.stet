@@ -42,7 +42,7 @@ pub fn total_excess(traffic: Traffic, now: Minute) -> Int {
 }
 
 // No single sector is further over its capacity in any minute after the hour.
-pub spec fn adds_nothing(after: Traffic, before: Traffic, now: Int) -> Bool {
+pub spec fn is_no_worse_spec(after: Traffic, before: Traffic, now: Int) -> Bool {
   every minute: Minute {
     every single: Block {
       if minute >= now + 60 and single.first == single.last {
@@ -53,7 +53,7 @@ pub spec fn adds_nothing(after: Traffic, before: Traffic, now: Int) -> Bool {
 }
 
 pub fn is_no_worse(after: Traffic, before: Traffic, now: Minute) -> Bool {
-  claim result == adds_nothing(after, before, now)
+  claim result == is_no_worse_spec(after, before, now)
 
   start = now + horizon_minutes
   every minute in start..after.empty_from(start) {

@@ -1,4 +1,5 @@
-// Tells the overloads that a better plan would clear from those that are unavoidable.
+// Tells the overloads that a better plan would clear from those that are unavoidable. A name
+// that ends in `_spec` is the rule which the function of the same name is proved to follow.
 import ./airspace { Block, Grouping }
 import ./exercise_time { Minute }
 import ./forecast { Forecast }
@@ -8,7 +9,7 @@ import ./schedule { Schedule, gives_notice, handover_minutes }
 pub type Reason =
   | too_soon           // a split would help, but no handover can finish by then
   | needs_staff(Size)  // it would take this many controllers
-  | too_busy           // every permitted grouping is overloaded there
+  | hopeless           // every permitted grouping is overloaded there
   | least_bad          // clearing it would cause at least as much overload at another time
 
 pub type Verdict = clear | avoidable | unavoidable
@@ -17,12 +18,12 @@ spec fn has_too_many(hour: Forecast, block: Block, minute: Minute) -> Bool {
   hour.block_over(block, minute) > 0
 }
 
-spec fn is_over_capacity(hour: Forecast, grouping: Grouping, minute: Minute) -> Bool {
+spec fn is_overloaded_spec(hour: Forecast, grouping: Grouping, minute: Minute) -> Bool {
   grouping.blocks.any(block => has_too_many(hour, block, minute))
 }
 
 fn is_overloaded(hour: Forecast, grouping: Grouping, minute: Minute) -> Bool {
-  claim result == is_over_capacity(hour, grouping, minute)
+  claim result == is_overloaded_spec(hour, grouping, minute)
 
   grouping.blocks.any(block => hour.excess(block, minute) > 0)
 }
@@ -95,14 +96,14 @@ proof fn split_is_last_resort(hour: Forecast, advised: Grouping, block: Block, m
 }
 
 // One of the block's sectors is by itself as far over capacity as the block.
-spec fn is_down_to_one_sector(hour: Forecast, block: Block, minute: Minute) -> Bool {
+spec fn has_sector_as_far_over_spec(hour: Forecast, block: Block, minute: Minute) -> Bool {
   Grouping.all_split.blocks.any(single => {
     block.contains(single) and 0 < hour.block_over(single, minute) == hour.block_over(block, minute)
   })
 }
 
 fn has_sector_as_far_over(hour: Forecast, block: Block, minute: Minute) -> Bool {
-  claim result == is_down_to_one_sector(hour, block, minute)
+  claim result == has_sector_as_far_over_spec(hour, block, minute)
 
   excess = hour.excess(block, minute)
   excess > 0
@@ -122,8 +123,8 @@ spec fn explains(
   opaque
   has_time = minute >= (plan.handover?.at else plan.now) + handover_minutes
   worked = plan.worked_at(minute)
-  if is_down_to_one_sector(hour, block, minute) {
-    return why is :too_busy and is_hopeless(hour, block, minute)
+  if has_sector_as_far_over_spec(hour, block, minute) {
+    return why is :hopeless and is_hopeless(hour, block, minute)
   }
 
   match why {
@@ -132,7 +133,7 @@ spec fn explains(
       and needed > plan.staff
       and can_clear(needed, hour, worked, block, minute)
       and not can_clear(needed - 1, hour, worked, block, minute)
-    :too_busy => has_time and is_hopeless(hour, block, minute)
+    :hopeless => has_time and is_hopeless(hour, block, minute)
     :least_bad => has_time and can_clear(plan.staff, hour, worked, block, minute)
   }
 }
@@ -140,7 +141,7 @@ spec fn explains(
 // How one minute of `plan` stands, given the advice for the same hour.
 pub fn verdict(hour: Forecast, plan: Schedule, advised: Schedule, minute: Minute) -> Verdict {
   // An overloaded minute is never called clear, whether or not anything can be done about it.
-  claim (result is :clear) == not is_over_capacity(hour, plan.grouping_at(minute), minute)
+  claim (result is :clear) == not is_overloaded_spec(hour, plan.grouping_at(minute), minute)
 
   // Giving an overloaded controller more airspace never hides the overload.
   claim every inner: Block {
@@ -157,14 +158,17 @@ pub fn verdict(hour: Forecast, plan: Schedule, advised: Schedule, minute: Minute
 
   claim if result is :avoidable {
     any grouping: Grouping {
-      grouping.controllers() <= advised.staff and not is_over_capacity(hour, grouping, minute)
+      grouping.controllers() <= advised.staff and not is_overloaded_spec(hour, grouping, minute)
     }
   }
 
   // It's never called unavoidable if the advice clears it.
-  claim if result is :unavoidable { is_over_capacity(hour, advised.grouping_at(minute), minute) }
+  claim if result is :unavoidable {
+    is_overloaded_spec(hour, advised.grouping_at(minute), minute)
+  }
+
   claim if result is :avoidable {
-    not is_over_capacity(hour, advised.grouping_at(minute), minute)
+    not is_overloaded_spec(hour, advised.grouping_at(minute), minute)
   }
 
   if not is_overloaded(hour, plan.grouping_at(minute), minute) { return :clear }
@@ -189,12 +193,12 @@ pub fn reason(hour: Forecast, advised: Schedule, block: Block, minute: Minute) -
   }
 
   proof forecast.combining_never_helps(hour, minute)
-  if has_sector_as_far_over(hour, block, minute) { return :too_busy }
+  if has_sector_as_far_over(hour, block, minute) { return :hopeless }
   if minute < advised.earliest() { return :too_soon }
 
   worked = advised.grouping_at(minute)
   proof split_is_last_resort(hour, worked, block, minute)
-  needed = controllers_to_clear(hour, worked, block, minute) else return :too_busy
+  needed = controllers_to_clear(hour, worked, block, minute) else return :hopeless
   if needed > advised.staff { :needs_staff(needed) } else { :least_bad }
 }
 
@@ -216,7 +220,7 @@ spec fn is_accurate(report: Overload, hour: Forecast, plan: Schedule) -> Bool {
 pub fn unavoidable(hour: Forecast, advised: Schedule) -> List<Overload> {
   claim every minute in hour.start..hour.end() {
     result.any(each => each.minute == minute)
-      == is_over_capacity(hour, advised.grouping_at(minute), minute)
+      == is_overloaded_spec(hour, advised.grouping_at(minute), minute)
   }
 
   // A single sector can't be split, so its overload is reported whatever the advice is.
@@ -238,7 +242,7 @@ pub fn unavoidable(hour: Forecast, advised: Schedule) -> List<Overload> {
     invariant every report in overloads { is_accurate(report, hour, advised) }
     invariant every done in hour.start..minute {
       overloads.any(each => each.minute == done)
-        == is_over_capacity(hour, advised.grouping_at(done), done)
+        == is_overloaded_spec(hour, advised.grouping_at(done), done)
     }
 
     grouping = advised.grouping_at(minute)

@@ -23,7 +23,7 @@ test "an overload is unavoidable until a handover could finish" {
 }
 
 test "it's too soon only if the block is further over capacity than each of its sectors" {
-  for (others, excess, why) in [(0, 2, Reason.too_busy), (8, 2, :too_busy), (9, 3, :too_soon)] {
+  for (others, excess, why) in [(0, 2, Reason.hopeless), (8, 2, :hopeless), (9, 3, :too_soon)] {
     expect left_over([load(:west_low, 12, 0, 1), load(:south_high, others, 0, 1)], 6)
       == [(0, :whole, excess, why)]
   }
@@ -36,7 +36,7 @@ test "an overload for want of staff says how many it needs" {
 }
 
 test "no staff can clear a single sector that has too many flights" {
-  expect left_over([load(:south_low, 20, 59, 60)], 6) == [(59, :whole, 10, :too_busy)]
+  expect left_over([load(:south_low, 20, 59, 60)], 6) == [(59, :whole, 10, :hopeless)]
 }
 
 test "a brief overload is left if regrouping for it would cause a longer one" {
@@ -61,7 +61,7 @@ test "the worst block is the one furthest over its capacity, and of two minutes 
   plan = Schedule.new(0, 6).with_change(10, :all_split) else panic("six can work that")
   hour = forecast_of([load(:west_high, 20, 20, 25), load(:south_low, 19, 22, 24)])
   expect worst_of(unavoidable(hour, plan))
-    == Overload { minute: 22, block: :south_low, excess: 9, reason: :too_busy }
+    == Overload { minute: 22, block: :south_low, excess: 9, reason: :hopeless }
 }
 
 test "the worst block's reason is its own, and not another sector's" {
@@ -72,5 +72,5 @@ test "the worst block's reason is its own, and not another sector's" {
     load(:south_high, 10, 20, 21),
   ]
   expect left_over(loads, 2) == [(20, :east, 4, :needs_staff(3))]
-  expect left_over(loads, 3) == [(20, :west, 1, :too_busy)]
+  expect left_over(loads, 3) == [(20, :west, 1, :hopeless)]
 }

@@ -13,7 +13,7 @@ import ./watch { Watch }
 pub spec fn helps(held: Watch, watch: Watch) -> Bool {
   held.forecast.flight_minutes_over(held.advised)
       < watch.forecast.flight_minutes_over(watch.advised)
-    and later.adds_nothing(held.traffic, watch.traffic, watch.schedule.now)
+    and later.is_no_worse_spec(held.traffic, watch.traffic, watch.schedule.now)
 }
 
 // Leaving out the flight's hold, and keeping the rest, raises the advice's overload in the hour or
@@ -24,7 +24,7 @@ spec fn is_needed(watch: Watch, holds: Holds, callsign: Text) -> Bool {
     and watch.with_holds(holds_except(holds, callsign)) is some(rest)
     and (rest.forecast.flight_minutes_over(rest.advised)
         > held.forecast.flight_minutes_over(held.advised)
-      or not later.adds_nothing(rest.traffic, held.traffic, watch.schedule.now))
+      or not later.is_no_worse_spec(rest.traffic, held.traffic, watch.schedule.now))
 }
 
 // This hold, by itself, either isn't allowed or doesn't help.
