@@ -112,7 +112,8 @@ fn has_sector_as_far_over(hour: Forecast, block: Block, minute: Minute) -> Bool 
     )
 }
 
-// What each reason tells the manager. Only one of them can be true of a block in a minute.
+// What each reason tells the manager. Only one of them can be true of a block in a minute. An
+// overload that's all one sector's is hopeless however soon it comes, since no split would cut it.
 spec fn explains(
   why: Reason,
   hour: Forecast,
@@ -123,18 +124,17 @@ spec fn explains(
   opaque
   has_time = minute >= (plan.handover?.at else plan.now) + handover_minutes
   worked = plan.worked_at(minute)
-  if has_sector_as_far_over_spec(hour, block, minute) {
-    return why is :hopeless and is_hopeless(hour, block, minute)
-  }
-
+  is_one_sector = has_sector_as_far_over_spec(hour, block, minute)
   match why {
-    :too_soon => not has_time
-    :needs_staff(needed) => has_time
+    :too_soon => not is_one_sector and not has_time
+    :needs_staff(needed) => not is_one_sector
+      and has_time
       and needed > plan.staff
       and can_clear(needed, hour, worked, block, minute)
       and not can_clear(needed - 1, hour, worked, block, minute)
-    :hopeless => has_time and is_hopeless(hour, block, minute)
-    :least_bad => has_time and can_clear(plan.staff, hour, worked, block, minute)
+    :hopeless => (is_one_sector or has_time) and is_hopeless(hour, block, minute)
+    :least_bad =>
+      not is_one_sector and has_time and can_clear(plan.staff, hour, worked, block, minute)
   }
 }
 
