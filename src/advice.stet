@@ -6,7 +6,8 @@ import ./airspace { Grouping }
 import ./exercise_time { Minute }
 import ./forecast { Forecast }
 import ./schedule {
-  Change, Schedule, Staff, gives_notice, handover_minutes, is_workable, starts_like, worked_at,
+  Change, Schedule, Staff, earliest_spec, gives_notice, handover_minutes, is_workable, starts_like,
+  worked_at,
 }
 
 // Overload is compared first, so no saving of effort can make up for it. `excess` is in

@@ -3,7 +3,7 @@
 import ./airspace { Block, Grouping }
 import ./exercise_time { Minute }
 import ./forecast { Forecast }
-import ./schedule { Schedule, gives_notice, handover_minutes }
+import ./schedule { Schedule, earliest_spec, gives_notice, handover_minutes }
 
 // Why even the advice leaves an overload in a block's airspace.
 pub type Reason =
@@ -122,7 +122,7 @@ spec fn explains(
   minute: Minute,
 ) -> Bool {
   opaque
-  has_time = minute >= (plan.handover?.at else plan.now) + handover_minutes
+  has_time = minute >= earliest_spec(plan.handover, plan.now)
   worked = plan.worked_at(minute)
   is_one_sector = has_sector_as_far_over_spec(hour, block, minute)
   match why {

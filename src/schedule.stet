@@ -23,7 +23,7 @@ pub type Schedule {
   claim if @handover is some(change) {
     change.grouping.controllers() <= @staff and @now < change.at < @now + handover_minutes
   }
-  claim is_workable(@booked, @staff, (@handover?.at else @now) + handover_minutes)
+  claim is_workable(@booked, @staff, earliest_spec(@handover, @now))
 
 // Each change has its controllers, none is before `earliest`, and no two handovers overlap.
 pub spec fn is_workable(changes: [Change], staff: Int, earliest: Int) -> Bool {
@@ -39,8 +39,17 @@ pub fn Schedule.new(now: Minute, staff: Staff) -> Schedule {
   Schedule { now, staff, open: :combined, handover: none, booked: [] }
 }
 
-// The first minute from which a new change could be worked.
-pub fn Schedule.earliest(self) -> Minute { (@handover?.at else @now) + handover_minutes }
+// The first minute from which a new change could be worked. Its handover has to wait for any that's
+// under way.
+pub spec fn earliest_spec(handover: Change?, now: Int) -> Int {
+  (handover?.at else now) + handover_minutes
+}
+
+pub fn Schedule.earliest(self) -> Minute {
+  claim result == earliest_spec(@handover, @now)
+
+  (@handover?.at else @now) + handover_minutes
+}
 
 // The grouping that will be worked if nothing that's booked goes ahead.
 pub fn Schedule.committed(self) -> Grouping { @handover?.grouping else @open }
@@ -101,7 +110,7 @@ pub spec fn starts_like(other: Schedule, plan: Schedule) -> Bool {
 
 // This schedule, with `changes` in place of all that's booked.
 pub fn Schedule.rebooked(self, take changes: List<Change>) -> Schedule {
-  proved require is_workable(changes, @staff, (@handover?.at else @now) + handover_minutes)
+  proved require is_workable(changes, @staff, earliest_spec(@handover, @now))
 
   claim gives_notice(result, self) and result.booked == changes
 

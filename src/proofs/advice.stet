@@ -159,8 +159,7 @@ proof fn adds_move(
 // Two schedules that start alike can differ only from the earliest change on, where one that meets
 // the bound can't be beaten.
 proof fn is_unbeaten(hour: Forecast, best: Schedule, other: Schedule, earliest: Int) {
-  require hour.start == best.now
-    and earliest == (best.handover?.at else best.now) + handover_minutes
+  require hour.start == best.now and earliest == earliest_spec(best.handover, best.now)
   require starts_like(other, best)
   require planned_over(hour, best.booked, best.committed(), earliest, end_of(hour))
     == least_over(hour, best.staff, earliest, best.committed())
@@ -172,8 +171,7 @@ proof fn is_unbeaten(hour: Forecast, best: Schedule, other: Schedule, earliest: 
 }
 
 proof fn splits_at_earliest(hour: Forecast, plan: Schedule, earliest: Int) {
-  require hour.start == plan.now
-    and earliest == (plan.handover?.at else plan.now) + handover_minutes
+  require hour.start == plan.now and earliest == earliest_spec(plan.handover, plan.now)
   claim hour.flight_minutes_over(plan)
     == range_list(hour.start, min(earliest, end_of(hour)))
         .sum(minute => hour.flights_over(plan.worked_at(minute), minute))
