@@ -167,10 +167,8 @@ pub fn recommend(hour: Forecast, plan: Schedule) -> Schedule {
   claim every change in result.booked { change.at - plan.now >= handover_minutes }
   claim gives_notice(result, plan)
 
-  // Following it never makes the hour worse.
-  claim hour.flight_minutes_over(result) <= hour.flight_minutes_over(plan)
-
-  // Nor would anything else that could be booked do better, so what it leaves is unavoidable.
+  // Neither `plan` nor anything else that could be booked does better, so what it leaves is
+  // unavoidable.
   claim every other: Schedule {
     if starts_like(other, plan) {
       hour.flight_minutes_over(result) <= hour.flight_minutes_over(other)

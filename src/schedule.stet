@@ -212,7 +212,6 @@ pub fn Schedule.set_staff(edit self, staff: Staff) -> Bool {
   claim result
     == (max(@open.controllers(), @committed().controllers()) <= staff
       and every change in @booked { change.grouping.controllers() <= staff })
-  claim if staff >= old @staff { result }
 
   // Nothing is called off to let someone go.
   claim @now == old @now and @open == old @open

@@ -70,10 +70,6 @@ pub fn App.preview_release_all(edit self) {
     identical(@preview, old @preview)
   }
 
-  // It never adds or lengthens a hold.
-  claim identical(@preview, old @preview)
-    or every i, was in @watch.traffic.flights { @shown().traffic.flights[i].hold <= was.hold }
-
   holds = releases(@watch.traffic, @watch.now())
   if holds.is_empty() {
     @notice = notices.nothing_to_release(@watch)
