@@ -1,5 +1,6 @@
 // The overload after the charted hour, into which a hold can push a peak. No groupings are planned
-// that far ahead, so it's judged by single sectors.
+// that far ahead, so it's judged by single sectors. The claims write the hour out as 60, so that a
+// slip in `horizon_minutes` can't change the rule too.
 import ./airspace { Block, Grouping }
 import ./exercise_time { Minute }
 import ./forecast { horizon_minutes }

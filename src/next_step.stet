@@ -25,6 +25,8 @@ pub fn Step.toward(advised: Schedule, plan: Schedule) -> Step {
     :drop(dropped) => plan.booked.has(dropped) and not advised.booked.has(dropped)
   }
 
+  // A grouping to add is worked from its minute. This stands apart because `with_change` overflows
+  // near the largest Int, and a claim can leave that out only by being wholly inside `returns`.
   claim every added: Change {
     if plan.with_change(added.at, added.grouping) returns changed {
       if result == :add(added) { changed?.worked_at(added.at) == added.grouping }

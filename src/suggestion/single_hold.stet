@@ -22,9 +22,7 @@ fn best_single_hold(watch: Watch) -> Holds? {
   flights = holdable_flights(watch)
   var best: SingleHold? = none
   for done, flight in flights {
-    invariant best is not none or every tried in flights[..done] {
-      every hold in tried.hold + 1..=20 { is_no_use(watch, tried.callsign, hold) }
-    }
+    invariant best is not none or every tried in flights[..done] { is_no_use_to_hold(watch, tried) }
 
     for hold in flight.hold + 1..=longest_hold {
       invariant best is not none
