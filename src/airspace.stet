@@ -21,8 +21,8 @@ const eastern = Extent { low: 100, high: 240 }
 const southern = Extent { low: 0, high: 80 }
 const northern = Extent { low: 80, high: 160 }
 const full_depth = Extent { low: 0, high: 160 }
-pub const lower = Extent { low: 0, high: 245 }
-pub const upper = Extent { low: 245, high: 460 }
+const lower = Extent { low: 0, high: 245 }
+const upper = Extent { low: 245, high: 460 }
 
 // The chart stacks the sectors in this order.
 pub table Sector | code: Str | east: Extent | north: Extent | level: Extent {

@@ -134,7 +134,7 @@ fn draw_bar(edit frame: Frame, hour: Forecast, block: Block, minute: Minute, is_
   }
 }
 
-pub fn load_style(hour: Forecast, block: Block, minute: Minute) -> Style {
+fn load_style(hour: Forecast, block: Block, minute: Minute) -> Style {
   if hour.excess(block, minute) > 0 { return styles.overloaded }
   if hour.is_busy(block, minute) { styles.busy } else { styles.calm }
 }

@@ -14,7 +14,7 @@ const first_minute = 6 * 60
 const warm_up_minutes = feed.filing_notice + 60
 
 // The latest updates are kept for the screen, which has room for this many.
-pub const kept_updates = 2
+const kept_updates = 2
 
 pub type Watch {
   pub readonly exercise: Exercise,
