@@ -35,12 +35,10 @@ spec fn is_no_use(watch: Watch, callsign: Text, hold: Hold) -> Bool {
 
 // The longest hold is written out as 20, so that a slip in `longest_hold` can't change the rule
 // too.
-spec fn is_no_use_to_hold(watch: Watch, flight: Flight) -> Bool {
-  every hold in flight.hold + 1..=20 { is_no_use(watch, flight.callsign, hold) }
-}
-
 spec fn has_no_useful_hold(watch: Watch) -> Bool {
-  every flight in watch.traffic.flights { is_no_use_to_hold(watch, flight) }
+  every flight in watch.traffic.flights {
+    every hold in flight.hold + 1..=20 { is_no_use(watch, flight.callsign, hold) }
+  }
 }
 
 // The new and longer holds to suggest, or none if no single hold helps.

@@ -22,7 +22,9 @@ fn best_single_hold(watch: Watch) -> Holds? {
   flights = holdable_flights(watch)
   var best: SingleHold? = none
   for done, flight in flights {
-    invariant best is not none or every tried in flights[..done] { is_no_use_to_hold(watch, tried) }
+    invariant best is not none or every tried in flights[..done] {
+      every hold in tried.hold + 1..=longest_hold { is_no_use(watch, tried.callsign, hold) }
+    }
 
     for hold in flight.hold + 1..=longest_hold {
       invariant best is not none
